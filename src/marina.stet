@@ -1,0 +1,21 @@
+// What a layout file describes. Each pontoon lists all that's on it or on its fingers, in the order
+// of the file, and each of those things says which walkway it's on.
+
+// Lengths are exact, so a cable that just reaches is never lost to rounding.
+pub type Metres = Decimal(3)
+
+// This is only here so that the three legs of a cable run can be added up without overflow.
+pub const max_length: Metres = 1_000_000_000_000_000
+
+pub type Length = Metres where 0 <= it <= max_length
+
+// Where something is written in the file. Both count from 1, and a column is one character.
+pub data Location { line: Int, column: Int }
+
+pub data Name { text: Text, location: Location }
+
+// A finger's positions start from 0 at `junction`, which is a position along its pontoon.
+pub data Finger { junction: Length, length: Length, name: Name }
+
+// A point on a finger, or on the pontoon itself if there's no finger.
+pub data Place { finger: Finger?, position: Length }
