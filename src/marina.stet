@@ -19,3 +19,20 @@ pub data Finger { junction: Length, length: Length, name: Name }
 
 // A point on a finger, or on the pontoon itself if there's no finger.
 pub data Place { finger: Finger?, position: Length }
+
+pub type Amperage = Int where it >= 1
+
+pub data Pedestal { name: Name, place: Place }
+
+pub data Socket { name: Name, amperage: Amperage, pedestal: Pedestal }
+
+pub data Berth { name: Name, place: Place, cable: Length, accepts: List<Amperage> }
+
+pub data Pontoon {
+  name: Name,
+  length: Length,
+  fingers: List<Finger> = [],
+  pedestals: List<Pedestal> = [],
+  sockets: List<Socket> = [],
+  berths: List<Berth> = [],
+}

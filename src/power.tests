@@ -1,0 +1,47 @@
+import ./marina { Amperage, Length, Location, Name, Pedestal, Place }
+
+fn named(text: Str) -> Name { Name { text, location: Location { line: 1, column: 1 } } }
+
+fn on_pontoon(position: Length) -> Place { Place { finger: none, position } }
+
+fn socket(name: Str, amperage: Amperage, position: Length) -> Socket {
+  pedestal = Pedestal { name: named("P"), place: on_pontoon(position) }
+  Socket { name: named(name), amperage, pedestal }
+}
+
+// It reaches from 10 m to 30 m.
+fn berth() -> Berth {
+  Berth { name: named("B"), place: on_pontoon(20), cable: 10, accepts: [16, 32] }
+}
+
+test "a cable that just reaches is enough, and a millimetre less isn't" {
+  near = socket("near", 16, 30)
+  far = socket("far", 16, 9.999)
+  expect judge(berth(), [far, near]) == :powered(near)
+  expect judge(berth(), [far]) == :unpowered(Misses { nearest: far, nearest_suitable: far })
+}
+
+test "every suitable socket in reach is a candidate, even on one pedestal" {
+  a = socket("a", 16, 25)
+  b = socket("b", 32, 25)
+  c = socket("c", 16, 12)
+  expect judge(berth(), [a, socket("strong", 63, 20), b, c]) == :ambiguous([a, b, c])
+}
+
+test "a near socket of the wrong amperage doesn't hide the nearest suitable one" {
+  strong = socket("strong", 63, 21)
+  far = socket("far", 16, 35)
+  expect judge(berth(), [socket("farther", 16, 0), far, strong])
+    == :unpowered(Misses { nearest: strong, nearest_suitable: far })
+  expect judge(berth(), [strong]) == :unpowered(Misses { nearest: strong, nearest_suitable: none })
+}
+
+test "of equally near misses, a suitable one is chosen, and then the first" {
+  first = socket("first", 16, 35)
+  expect judge(berth(), [socket("strong", 63, 35), first, socket("second", 16, 5)])
+    == :unpowered(Misses { nearest: first, nearest_suitable: first })
+}
+
+test "with no sockets there's nothing to miss" {
+  expect judge(berth(), []) == :unpowered(Misses { nearest: none, nearest_suitable: none })
+}
