@@ -12,13 +12,26 @@ pub type Length = Metres where 0 <= it <= max_length
 // Where something is written in the file. Both count from 1, and a column is one character.
 pub data Location { line: Int, column: Int }
 
+// A reason why a file is malformed.
+pub data Problem { location: Location, message: Text }
+
 pub data Name { text: Text, location: Location }
+
+pub table Kind | belongs_in: Str {
+  pontoon      | "outside all braces"
+  finger       | "in a pontoon"
+  pedestal     | "in a pontoon or a finger"
+  berth        | "in a pontoon or a finger"
+  socket       | "in a pedestal"
+}
 
 // A finger's positions start from 0 at `junction`, which is a position along its pontoon.
 pub data Finger { junction: Length, length: Length, name: Name }
 
 // A point on a finger, or on the pontoon itself if there's no finger.
 pub data Place { finger: Finger?, position: Length }
+
+pub fn in_metres(length: Metres) -> Text { "{length.text().without_trailing_zeros()}m" }
 
 pub type Amperage = Int where it >= 1
 

@@ -1,0 +1,61 @@
+// Reads the names, lengths and amperages in a layout file.
+import printf
+import unicode
+import ./marina { Amperage, Kind, Length, Metres, Name, Problem }
+import ./tokens { Token }
+
+// These and the kinds can't be names, so that a name that's left out is reported as that.
+const keywords: List<Text> = ["at", "length", "cable", "accepts"]
+
+pub fn unexpected(token: Token, expected: Str) -> Problem {
+  found = if token.text.is_empty() { "the end of the file" } else { "`{token.text}`" }
+  message = "expected {expected}, found {printf.replace_control_chars(found)}"
+  Problem { location: token.location, message }
+}
+
+pub fn name(token: Token, kind: Kind) -> Name {
+  word = token.text
+  if word is "" | "\{" | "}" | "," or keywords.has(word) or Kind.from_name(word) is not none {
+    fail unexpected(token, "the {kind.name}'s name")
+  }
+
+  if not word.char_list().all(is_name_char) {
+    fail unexpected(token, "a name made of letters, digits and - _ . /")
+  }
+
+  Name { text: word, location: token.location }
+}
+
+// An invisible character would let two names look the same.
+fn is_name_char(c: Char) -> Bool {
+  if unicode.is_default_ignorable(c) { return false }
+  unicode.is_letter(c) or unicode.is_digit(c) or is_accent(c) or c is '-' | '_' | '.' | '/'
+}
+
+fn is_accent(c: Char) -> Bool { unicode.category(c).label.starts_with("M") }
+
+pub fn length(token: Token) -> Length {
+  expected = "metres, such as 12m or 7.5m"
+  number = token.text.strip_suffix("m") else fail unexpected(token, expected)
+  (whole, decimals) = number.cut('.')
+  if not is_digits(whole) { fail unexpected(token, expected) }
+  if decimals is some(digits) {
+    if not is_digits(digits) { fail unexpected(token, expected) }
+    if digits.size > 3 { fail unexpected(token, "at most 3 decimals") }
+  }
+
+  if Metres.read(number) is some(metres) and Length.of(metres) is some(in_range) { return in_range }
+  fail unexpected(token, "at most {marina.in_metres(marina.max_length)}")
+}
+
+pub fn amperage(token: Token) -> Amperage {
+  expected = "a whole amperage above zero, such as 16A"
+  digits = token.text.strip_suffix("A") else fail unexpected(token, expected)
+  if not is_digits(digits) { fail unexpected(token, expected) }
+  number = digits.to_int() else fail unexpected(token, "at most {Int.max_value()}A")
+  Amperage.of(number) else fail unexpected(token, expected)
+}
+
+fn is_digits(text: Str) -> Bool {
+  not text.is_empty() and text.bytes.all(byte => byte.is_digit())
+}
