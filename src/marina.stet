@@ -12,6 +12,8 @@ pub type Length = Metres where 0 <= it <= max_length
 // Where something is written in the file. Both count from 1, and a column is one character.
 pub data Location { line: Int, column: Int }
 
+pub Location is Ordered
+
 // A reason why a file is malformed.
 pub data Problem { location: Location, message: Text }
 
@@ -26,7 +28,7 @@ pub table Kind | belongs_in: Str {
 }
 
 // A finger's positions start from 0 at `junction`, which is a position along its pontoon.
-pub data Finger { junction: Length, length: Length, name: Name }
+pub data Finger { junction: Length, length: Length, name: Name, position_written_at: Location }
 
 // A point on a finger, or on the pontoon itself if there's no finger.
 pub data Place { finger: Finger?, position: Length }
@@ -35,11 +37,17 @@ pub fn in_metres(length: Metres) -> Text { "{length.text().without_trailing_zero
 
 pub type Amperage = Int where it >= 1
 
-pub data Pedestal { name: Name, place: Place }
+pub data Pedestal { name: Name, place: Place, position_written_at: Location }
 
 pub data Socket { name: Name, amperage: Amperage, pedestal: Pedestal }
 
-pub data Berth { name: Name, place: Place, cable: Length, accepts: List<Amperage> }
+pub data Berth {
+  name: Name,
+  place: Place,
+  cable: Length,
+  accepts: List<Amperage>,
+  position_written_at: Location,
+}
 
 pub data Pontoon {
   name: Name,
@@ -48,4 +56,9 @@ pub data Pontoon {
   pedestals: List<Pedestal> = [],
   sockets: List<Socket> = [],
   berths: List<Berth> = [],
+}
+
+// Names one of this pontoon's fingers, or the pontoon itself if there's no finger.
+pub fn Pontoon.walkway_title(self, finger: Finger?) -> Text {
+  if finger is some(named) { "finger {named.name.text}" } else { "pontoon {@name.text}" }
 }

@@ -1,7 +1,9 @@
 // Reads the nesting of a layout file. README.md has the grammar.
 //
 // It stops at the first mistake, since after that it can't tell what's inside what.
-import ./marina { Berth, Finger, Kind, Location, Name, Pedestal, Place, Pontoon, Problem, Socket }
+import ./marina {
+  Berth, Finger, Kind, Length, Location, Name, Pedestal, Place, Pontoon, Problem, Socket,
+}
 import ./tokens { Token, Tokens }
 import ./values
 
@@ -33,8 +35,9 @@ fn parse_pontoon(edit input: Tokens) -> Pontoon {
 
 fn parse_finger(edit input: Tokens, edit pontoon: Pontoon) {
   name = values.name(input.next(), :finger)
-  junction = values.length(value_of(edit input, "at"))
-  finger = Finger { name, junction, length: values.length(value_of(edit input, "length")) }
+  (junction, position_written_at) = parse_position(edit input)
+  length = values.length(value_of(edit input, "length"))
+  finger = Finger { name, junction, length, position_written_at }
   pontoon.fingers.push(finger)
   parse_walkway(edit input, edit pontoon, finger)
 }
@@ -58,8 +61,8 @@ fn parse_walkway(edit input: Tokens, edit pontoon: Pontoon, finger: Finger?) {
 
 fn parse_pedestal(edit input: Tokens, edit pontoon: Pontoon, finger: Finger?) {
   name = values.name(input.next(), :pedestal)
-  position = values.length(value_of(edit input, "at"))
-  pedestal = Pedestal { name, place: Place { finger, position } }
+  (position, position_written_at) = parse_position(edit input)
+  pedestal = Pedestal { name, place: Place { finger, position }, position_written_at }
   pontoon.pedestals.push(pedestal)
 
   block = open_block(edit input, :pedestal, name)
@@ -73,11 +76,16 @@ fn parse_pedestal(edit input: Tokens, edit pontoon: Pontoon, finger: Finger?) {
 
 fn parse_berth(edit input: Tokens, finger: Finger?) -> Berth {
   name = values.name(input.next(), :berth)
-  position = values.length(value_of(edit input, "at"))
+  (position, position_written_at) = parse_position(edit input)
   cable = values.length(value_of(edit input, "cable"))
   var accepts: List<marina.Amperage> = [values.amperage(value_of(edit input, "accepts"))]
   while input.eat(",") { accepts.push(values.amperage(input.next())) }
-  Berth { name, place: Place { finger, position }, cable, accepts }
+  Berth { name, place: Place { finger, position }, cable, accepts, position_written_at }
+}
+
+fn parse_position(edit input: Tokens) -> (Length, Location) {
+  token = value_of(edit input, "at")
+  (values.length(token), token.location)
 }
 
 // Reads a keyword, and returns the token after it.

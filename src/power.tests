@@ -1,17 +1,25 @@
 import ./marina { Amperage, Length, Location, Name, Pedestal, Place }
 
-fn named(text: Str) -> Name { Name { text, location: Location { line: 1, column: 1 } } }
+const here = Location { line: 1, column: 1 }
+
+fn named(text: Str) -> Name { Name { text, location: here } }
 
 fn on_pontoon(position: Length) -> Place { Place { finger: none, position } }
 
 fn socket(name: Str, amperage: Amperage, position: Length) -> Socket {
-  pedestal = Pedestal { name: named("P"), place: on_pontoon(position) }
+  pedestal = Pedestal { name: named("P"), place: on_pontoon(position), position_written_at: here }
   Socket { name: named(name), amperage, pedestal }
 }
 
 // It reaches from 10 m to 30 m.
 fn berth() -> Berth {
-  Berth { name: named("B"), place: on_pontoon(20), cable: 10, accepts: [16, 32] }
+  Berth {
+    name: named("B"),
+    place: on_pontoon(20),
+    cable: 10,
+    accepts: [16, 32],
+    position_written_at: here,
+  }
 }
 
 test "a cable that just reaches is enough, and a millimetre less isn't" {

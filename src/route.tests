@@ -1,10 +1,13 @@
 import ./marina { Location, Name }
 
+const here = Location { line: 1, column: 1 }
+
 fn finger(name: Str, junction: Length) -> Finger {
   Finger {
     junction,
     length: 12,
-    name: Name { text: name, location: Location { line: 1, column: 1 } },
+    name: Name { text: name, location: here },
+    position_written_at: here,
   }
 }
 

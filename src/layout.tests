@@ -1,0 +1,57 @@
+// The problems with a file, each as LINE:COLUMN: MESSAGE.
+fn problems_in(lines: [Str]) -> List<Text> {
+  _ = read(lines.join("\n")) catch e {
+    return e.problems.map(p => "{p.location.line}:{p.location.column}: {p.message}")
+  }
+
+  []
+}
+
+test "both ends of a walkway are on it" {
+  expect problems_in([
+    `pontoon A length 20m {`,
+    `berth B at 0m cable 1m accepts 16A`,
+    `finger F at 20m length 30m { pedestal P at 30m {} }`,
+    `}`,
+  ]) == []
+}
+
+test "every position beyond its own walkway's end is reported, in the order of the file" {
+  expect problems_in([
+    `pontoon A length 20m {`,
+    `berth B at 20.001m cable 1m accepts 16A`,
+    `finger F at 21m length 5m {`,
+    `  pedestal P at 6m {}`,
+    `  berth C at 7m cable 1m accepts 16A`,
+    `}`,
+    `pedestal Q at 22m {}`,
+    `}`,
+  ])
+    == [
+      "2:12: B is at 20.001m, beyond the end of pontoon A, which is 20m long",
+      "3:13: F is at 21m, beyond the end of pontoon A, which is 20m long",
+      "4:17: P is at 6m, beyond the end of finger F, which is 5m long",
+      "5:14: C is at 7m, beyond the end of finger F, which is 5m long",
+      "7:15: Q is at 22m, beyond the end of pontoon A, which is 20m long",
+    ]
+}
+
+test "a name is used once, whatever it names and whichever pontoon that's on" {
+  expect problems_in([
+    `pontoon A length 20m { berth X at 1m cable 1m accepts 16A`,
+    `finger X at 1m length 5m {} }`,
+    `pontoon X length 20m {`,
+    `pedestal X at 1m { socket X 16A } }`,
+  ])
+    == ["2:8", "3:9", "4:10", "4:27"].map(at => {
+      "{at}: the name X is already used at line 1, column 30"
+    })
+}
+
+test "names that differ only in case, or in how an accent was typed, are the same" {
+  again = each("KÅRE", "Ka\u{30a}re")
+  expect problems_in([`pontoon Kåre length 1m {}`, "pontoon {again} length 1m \{}"])
+    == ["2:9: the name {again} is already used at line 1, column 9"]
+}
+
+expect problems_in(["}"]) == ["1:1: this `}` has nothing to close"]
