@@ -1,0 +1,60 @@
+// Words the verdicts for the designer.
+import ./marina { Berth, Pontoon, Socket, in_metres }
+import ./power { Misses, Verdict }
+import ./route
+
+pub fn berth_entry(pontoon: Pontoon, berth: Berth, verdict: Verdict) -> Text {
+  (mark, finding, details) = match verdict {
+    :powered(socket) =>
+      ("PASS", "one suitable socket is in reach", socket_entry("socket", pontoon, berth, socket))
+    :ambiguous(candidates) => (
+      "FAIL",
+      "{candidates.size} suitable sockets are in reach",
+      candidates.map(socket => socket_entry("candidate", pontoon, berth, socket)).join(""),
+    )
+    :unpowered(misses) =>
+      ("FAIL", "no suitable socket is in reach", miss_entries(pontoon, berth, misses))
+  }
+
+  place = "{in_metres(berth.place.position)} on {pontoon.walkway_title(berth.place.finger)}"
+  accepts = berth.accepts.map(amperage => "{amperage}A").join(" or ")
+  "{mark} berth {berth.name.text}: {finding}\n"
+    + "  at {place}, with {in_metres(berth.cable)} of cable, accepts {accepts}\n"
+    + details
+}
+
+fn miss_entries(pontoon: Pontoon, berth: Berth, misses: Misses) -> Text {
+  searched = "on pontoon {pontoon.name.text} or its fingers"
+  nearest = misses.nearest else return "  there is no socket {searched}\n"
+  entry = socket_entry("nearest miss", pontoon, berth, nearest)
+  match misses.nearest_suitable {
+    none => entry + "  there is no suitable socket {searched}\n"
+    some(socket) if socket == nearest => entry
+    some(socket) => entry + socket_entry("nearest suitable", pontoon, berth, socket)
+  }
+}
+
+// A line about the socket, and then one for each leg of the cable run from the berth.
+fn socket_entry(role: Str, pontoon: Pontoon, berth: Berth, socket: Socket) -> Text {
+  needed = power.cable_needed(berth, socket)
+  margin = if power.is_in_reach(berth, socket) {
+    "{in_metres(berth.cable - needed)} to spare"
+  } else {
+    "{in_metres(needed - berth.cable)} too far"
+  }
+
+  title = "{socket.name.text} ({socket.amperage}A, pedestal {socket.pedestal.name.text})"
+  mismatch = if power.is_suitable(berth, socket) { "" } else { ", wrong amperage" }
+  var entry = "  {role}: {title}, {in_metres(needed)} away, {margin}{mismatch}\n"
+  for leg in route.legs(berth.place, socket.pedestal.place) {
+    ends = "from {in_metres(leg.from)} to {in_metres(leg.to)}"
+    entry.add("    {in_metres(leg.length())} along {pontoon.walkway_title(leg.finger)}, {ends}\n")
+  }
+
+  entry
+}
+
+pub fn summary(berth_count: Int, failed_count: Int) -> Text {
+  mark = if failed_count == 0 { "PASS" } else { "FAIL" }
+  "{mark}: {berth_count.with_noun("berth", "berths")} checked, {failed_count} failed\n"
+}
