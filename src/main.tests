@@ -61,6 +61,24 @@ test "a malformed file gets its problems and no verdicts, though its berth would
   })
 }
 
+test "berths that have the same socket pass, with a warning" with scenarios {
+  input = """
+    pontoon A length 60m \{
+      pedestal P at 5m \{ socket S 16A socket T 32A }
+      berth B at 0m cable 10m accepts 16A
+      berth C at 5m cable 10m accepts 32A
+      berth D at 9m cable 10m accepts 16A
+    }
+    """
+  with_tool(() => {
+    ran = run_command("-", input: input)
+    expect ran.exit_code == 0
+    expect ran.stdout.ends_with(
+      "\n\nWARNING: socket S is shared by berths B, D\nPASS: 3 berths checked, 0 failed\n"
+    )
+  })
+}
+
 test "an empty file is malformed, but a pontoon may have no berths" with scenarios {
   with_tool(() => {
     stderr = "-:1:1: expected `pontoon`, found the end of the file\n"

@@ -54,6 +54,10 @@ fn socket_entry(role: Str, pontoon: Pontoon, berth: Berth, socket: Socket) -> Te
   entry
 }
 
+pub fn sharing_warning(socket: Str, berths: [Text]) -> Text {
+  "WARNING: socket {socket} is shared by berths {berths.join(", ")}\n"
+}
+
 pub fn summary(berth_count: Int, failed_count: Int) -> Text {
   mark = if failed_count == 0 { "PASS" } else { "FAIL" }
   "{mark}: {berth_count.with_noun("berth", "berths")} checked, {failed_count} failed\n"
