@@ -60,5 +60,5 @@ pub fn sharing_warning(socket: Str, berths: [Text]) -> Text {
 
 pub fn summary(berth_count: Int, failed_count: Int) -> Text {
   mark = if failed_count == 0 { "PASS" } else { "FAIL" }
-  "{mark}: {berth_count.with_noun("berth", "berths")} checked, {failed_count} failed\n"
+  "{mark}: {berth_count.with_noun("berth", "berths")} checked, {failed_count.with_commas()} failed\n"
 }

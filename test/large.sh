@@ -1,0 +1,40 @@
+#!/bin/sh
+# Runs the built program, $PROGRAM, on files far larger than any real marina's.
+set -e
+
+# marina PONTOONS FINGERS CABLE: each finger has one berth, and one socket that's 6m from it.
+marina() {
+  awk -v pontoons="$1" -v fingers="$2" -v cable="$3" 'BEGIN {
+    for (p = 0; p < pontoons; p++) {
+      printf "pontoon A%d length %dm {\n", p, fingers * 30
+      for (f = 0; f < fingers; f++) {
+        id = p "-" f
+        printf "finger F%s at %dm length 12m {\n", id, f * 30
+        printf "pedestal P%s at 2m { socket S%s 16A }\n", id, id
+        printf "berth B%s at 8m cable %s accepts 16A }\n", id, cable
+      }
+      print "}"
+    }
+  }'
+}
+
+# expect_end CODE LINE: checks the exit code and the last line for the layout on standard input.
+expect_end() {
+  code=0
+  "$PROGRAM" - > out 2>&1 || code=$?
+  if [ "$code" != "$1" ] || [ "$(tail -n 1 out)" != "$2" ]; then
+    echo "expected $1 and '$2', but got $code and '$(tail -n 1 out)'"
+    exit 1
+  fi
+}
+
+marina 1000 100 6m | tr '\n' ' ' | expect_end 0 'PASS: 100,000 berths checked, 0 failed'
+marina 1 5000 5m | expect_end 1 'FAIL: 5,000 berths checked, 5,000 failed'
+
+marina 1 300 9999m | expect_end 1 'FAIL: 300 berths checked, 300 failed'
+[ "$(grep -c '^  candidate: ' out)" = 90000 ]
+
+awk 'BEGIN {
+  print "pontoon A length 1m {"
+  for (i = 0; i < 100000; i++) print "finger F at 0m length 1m {"
+}' | expect_end 2 '-:3:1: a finger belongs in a pontoon, but this one is in finger F, open since line 2'
