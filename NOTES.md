@@ -19,3 +19,19 @@
 4. A file with malformed nesting, a repeated name or a position beyond the end of a walkway never
    passes, and I'm told the line and column.
 5. The command only says that my marina passes if every berth in it passes.
+
+## Other rules
+- A cable that's exactly as long as the run reaches. Nothing is allowed for slack, or for the width
+  of a walkway, so two fingers at the same position face each other and meet at the pontoon.
+- A socket is suitable only if its amperage is in the berth's list. A higher one won't do.
+- Two suitable sockets on one pedestal are two candidates, so a berth that reaches them fails.
+- Of misses that are equally near, a suitable socket is shown, and then the first in the file.
+- Berths, candidates and problems are listed in the order of the file.
+- Reading stops at the first mistake in the grammar, and only that is reported. If there's none,
+  every repeated name and every position beyond an end is reported.
+- Names that differ only in how an accent was typed are the same, and invisible characters aren't
+  allowed in one.
+- An empty file is malformed. A file whose pontoons have no berths passes, with "0 berths checked".
+- Lines end with LF, CR LF or CR. A column is one character, even a tab.
+- A length or a position above 10^15 metres is refused, as is an amperage that doesn't fit in 63
+  bits, so that the arithmetic is always exact.
