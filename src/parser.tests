@@ -1,3 +1,5 @@
+import ./samples
+
 const sample = """
   pontoon A length 60m \{
     berth B1 at 2m cable 15m accepts 16A, 32A
@@ -115,4 +117,9 @@ fn check_continuations(text: Str, open: [Kind], lines_left: Int) {
 
 test "every file of up to eight lines is read just when it nests as the spec says" {
   check_continuations("", [], 8)
+}
+
+test "a file is read as the marina that was written, with each line and column" (_run: Int) {
+  written = samples.draw()
+  expect parse(written.text) == written.pontoons
 }

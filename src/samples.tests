@@ -1,0 +1,172 @@
+// Makes up marinas and writes their files, for the tests of every module. The writer notes what it
+// wrote and where, and uses none of the program's functions, so it can say what a file means.
+import sim { Sim }
+import ./marina {
+  Amperage, Berth, Finger, Length, Location, Metres, Name, Pedestal, Place, Pontoon, Socket,
+}
+
+// Every position is a whole number of `step`s. A walkway has only a few, so ties are common.
+pub data Sample { text: Text, pontoons: List<Pontoon>, step: Length }
+
+const most_steps = 5
+
+// In millimetres. With the last, a cable can be nearly as long as the program allows.
+const step_sizes: List<Int> = [1000, 1, 125, 2500, 10, 7003, 66_666_666_666_666_666]
+
+const amperages: List<Amperage> = [16, 32, 63, 1, 125, 160, 9_223_372_036_854_775_807]
+
+// A number is added to each, to make a name.
+const stems: List<Text> = ["N", "kåre-", "Ka\u{30a}re/", "桟橋", "𐐀.", "berth_", ""]
+
+// What can stand between two words, and after the start of the file.
+const gaps: List<Text> = [
+  " ",
+  "\n",
+  "\t",
+  "\r\n",
+  "\r",
+  "   ",
+  "\n\n  ",
+  " # berth B at 0m cable 1m accepts 16A\n",
+  "#} å, \{\r",
+  "#\r\n",
+]
+
+// A test that calls this needs a parameter, such as `_run: Int`, or it's only run once.
+pub fn draw() -> Sample {
+  var writer = Writer { step: Metres.units(sim.one_of(step_sizes)) }
+  if Sim.below(4) == 1 { writer.text = "\u{feff}" }
+  pontoons = List.filled_by(1 + Sim.below(3), _ => writer.pontoon())
+  writer.put(sim.one_of(["", "\n", " # no line end"]))
+  Sample { text: writer.text, pontoons, step: writer.step }
+}
+
+// Prints a length as a report should, with no more decimals than it needs.
+pub fn metres(length: Metres) -> Text {
+  var decimals = (length.units % 1000).zero_pad(3)
+  while decimals.ends_with("0") { decimals.truncate(decimals.size - 1) }
+  "{length.units / 1000}{if decimals.is_empty() { "" } else { "." }}{decimals}m"
+}
+
+type Writer {
+  step: Length,
+  text: Text = "",
+  here: Location = Location { line: 1, column: 1 },
+  name_count: Int = 0,
+  needs_gap: Bool = false,
+}
+
+fn Writer.pontoon(edit self) -> Pontoon {
+  name = @name("pontoon")
+  var pontoon = Pontoon { name, length: @walkway_length() }
+  @walkway(edit pontoon, finger: none)
+  pontoon
+}
+
+fn Writer.walkway(edit self, edit pontoon: Pontoon, finger: Finger?) {
+  _ = @token("\{")
+  for _ in 0..Sim.below(if finger is none { 8 } else { 4 }) {
+    match Sim.below(if finger is none { 3 } else { 2 }) {
+      0 => pontoon.berths.push(@berth(pontoon, finger))
+      1 => @pedestal(edit pontoon, finger)
+      else => @finger(edit pontoon)
+    }
+  }
+
+  _ = @token("}")
+}
+
+fn Writer.finger(edit self, edit pontoon: Pontoon) {
+  name = @name("finger")
+  (junction, position_written_at) = @position(pontoon.length)
+  finger = Finger { name, junction, length: @walkway_length(), position_written_at }
+  pontoon.fingers.push(finger)
+  @walkway(edit pontoon, finger)
+}
+
+fn Writer.pedestal(edit self, edit pontoon: Pontoon, finger: Finger?) {
+  name = @name("pedestal")
+  (position, position_written_at) = @position(finger?.length else pontoon.length)
+  pedestal = Pedestal { name, place: Place { finger, position }, position_written_at }
+  pontoon.pedestals.push(pedestal)
+  _ = @token("\{")
+  for _ in 0..sim.one_of([1, 1, 2, 0, 3, 6]) {
+    socket_name = @name("socket")
+    pontoon.sockets.push(Socket { name: socket_name, amperage: @amperage(), pedestal })
+  }
+
+  _ = @token("}")
+}
+
+fn Writer.berth(edit self, pontoon: Pontoon, finger: Finger?) -> Berth {
+  name = @name("berth")
+  (position, position_written_at) = @position(finger?.length else pontoon.length)
+
+  // It's often exactly as long as a run, or a millimetre short of one.
+  reach = @step.units * Sim.below(3 * most_steps + 1)
+  cable = Metres.units(max(reach + sim.one_of([0, 0, -1, 1]), 0))
+  _ = @token("cable")
+  _ = @length(cable)
+
+  var accepts = List<Amperage>()
+  for index in 0..sim.one_of([1, 2, 3, 4, 9]) {
+    _ = @token(if index == 0 { "accepts" } else { "," })
+    accepts.push(@amperage())
+  }
+
+  Berth { name, place: Place { finger, position }, cable, accepts, position_written_at }
+}
+
+fn Writer.name(edit self, kind: Str) -> Name {
+  _ = @token(kind)
+  @name_count += 1
+  text = "{sim.one_of(stems)}{@name_count}"
+  location = @token(text)
+  Name { text, location }
+}
+
+fn Writer.position(edit self, walkway_length: Length) -> (Length, Location) {
+  position = @step * Sim.below(walkway_length.units / @step.units + 1)
+  _ = @token("at")
+  (position, @length(position))
+}
+
+fn Writer.walkway_length(edit self) -> Length {
+  length = @step * (most_steps - Sim.below(most_steps + 1))
+  _ = @token("length")
+  _ = @length(length)
+  length
+}
+
+fn Writer.length(edit self, length: Length) -> Location {
+  padded = "0{length.units / 1000}.{(length.units % 1000).zero_pad(3)}m"
+  @token(sim.one_of([metres(length), padded]))
+}
+
+fn Writer.amperage(edit self) -> Amperage {
+  amperage = amperages[Sim.below(sim.one_of([2, amperages.size]))]
+  _ = @token("{sim.one_of(["", "0"])}{amperage}A")
+  amperage
+}
+
+// Returns where it begins. Only two words need a gap between them.
+fn Writer.token(edit self, text: Str) -> Location {
+  is_word = text is not "\{" | "}" | ","
+  if (is_word and @needs_gap) or Sim.below(2) == 0 { @put(sim.one_of(gaps)) }
+  location = copy @here
+  @put(text)
+  @needs_gap = is_word
+  location
+}
+
+fn Writer.put(edit self, text: Str) {
+  for c in text.chars {
+    if c == '\r' or (c == '\n' and not @text.ends_with("\r")) {
+      @here = Location { line: @here.line + 1, column: 1 }
+    } else if c != '\n' {
+      @here.column += 1
+    }
+
+    @text.push_char(c)
+  }
+}
