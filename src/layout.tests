@@ -1,3 +1,6 @@
+import sim
+import ./samples
+
 // The problems with a file, each as LINE:COLUMN: MESSAGE.
 fn problems_in(lines: [Str]) -> List<Text> {
   _ = read(lines.join("\n")) catch e {
@@ -55,3 +58,12 @@ test "names that differ only in case, or in how an accent was typed, are the sam
 }
 
 expect problems_in(["}"]) == ["1:1: this `}` has nothing to close"]
+
+test "a generated file gets just the problems that were put in it, each in its place" (_run: Int) {
+  written = samples.draw(flaw_percent: sim.one_of([2, 10, 50]))
+  if written.problems.is_empty() {
+    expect read(written.text).pontoons == written.pontoons
+  } else {
+    expect read(written.text) fails Malformed { problems } and problems == written.problems
+  }
+}

@@ -2,11 +2,12 @@
 // wrote and where, and uses none of the program's functions, so it can say what a file means.
 import sim { Sim }
 import ./marina {
-  Amperage, Berth, Finger, Length, Location, Metres, Name, Pedestal, Place, Pontoon, Socket,
+  Amperage, Berth, Finger, Length, Location, Metres, Name, Pedestal, Place, Pontoon, Problem,
+  Socket,
 }
 
 // Every position is a whole number of `step`s. A walkway has only a few, so ties are common.
-pub data Sample { text: Text, pontoons: List<Pontoon>, step: Length }
+pub data Sample { text: Text, pontoons: List<Pontoon>, step: Length, problems: List<Problem> }
 
 const most_steps = 5
 
@@ -15,8 +16,16 @@ const step_sizes: List<Int> = [1000, 1, 125, 2500, 10, 7003, 66_666_666_666_666_
 
 const amperages: List<Amperage> = [16, 32, 63, 1, 125, 160, 9_223_372_036_854_775_807]
 
-// A number is added to each, to make a name.
-const stems: List<Text> = ["N", "kåre-", "Ka\u{30a}re/", "桟橋", "𐐀.", "berth_", ""]
+// A name is one of these and a number. The spellings in each list count as the same.
+const stems: List<List<Text>> = [
+  ["N", "n"],
+  ["kåre-", "KÅRE-", "Ka\u{30a}re-"],
+  ["kare-"],
+  ["桟橋/"],
+  ["𐐀.", "𐐨."],
+  ["berth_", "Berth_"],
+  [""],
+]
 
 // What can stand between two words, and after the start of the file.
 const gaps: List<Text> = [
@@ -32,13 +41,14 @@ const gaps: List<Text> = [
   "#\r\n",
 ]
 
-// A test that calls this needs a parameter, such as `_run: Int`, or it's only run once.
-pub fn draw() -> Sample {
-  var writer = Writer { step: Metres.units(sim.one_of(step_sizes)) }
+// About `flaw_percent` of the names are repeats, and as many positions are beyond an end. A test
+// that calls this needs a parameter, such as `_run: Int`, or it's only run once.
+pub fn draw(flaw_percent: Int = 0) -> Sample {
+  var writer = Writer { step: Metres.units(sim.one_of(step_sizes)), flaw_percent }
   if Sim.below(4) == 1 { writer.text = "\u{feff}" }
   pontoons = List.filled_by(1 + Sim.below(3), _ => writer.pontoon())
   writer.put(sim.one_of(["", "\n", " # no line end"]))
-  Sample { text: writer.text, pontoons, step: writer.step }
+  Sample { text: writer.text, pontoons, step: writer.step, problems: writer.problems }
 }
 
 // Prints a length as a report should, with no more decimals than it needs.
@@ -48,11 +58,22 @@ pub fn metres(length: Metres) -> Text {
   "{length.units / 1000}{if decimals.is_empty() { "" } else { "." }}{decimals}m"
 }
 
+pub fn walkway_title(pontoon: Pontoon, finger: Finger?) -> Text {
+  match finger {
+    some(named) => "finger {named.name.text}"
+    none => "pontoon {pontoon.name.text}"
+  }
+}
+
+data FirstUse { stem: Int, number: Int, location: Location }
+
 type Writer {
   step: Length,
+  flaw_percent: Int,
   text: Text = "",
   here: Location = Location { line: 1, column: 1 },
-  name_count: Int = 0,
+  names: List<FirstUse> = [],
+  problems: List<Problem> = [],
   needs_gap: Bool = false,
 }
 
@@ -78,7 +99,7 @@ fn Writer.walkway(edit self, edit pontoon: Pontoon, finger: Finger?) {
 
 fn Writer.finger(edit self, edit pontoon: Pontoon) {
   name = @name("finger")
-  (junction, position_written_at) = @position(pontoon.length)
+  (junction, position_written_at) = @position(name, pontoon, finger: none)
   finger = Finger { name, junction, length: @walkway_length(), position_written_at }
   pontoon.fingers.push(finger)
   @walkway(edit pontoon, finger)
@@ -86,7 +107,7 @@ fn Writer.finger(edit self, edit pontoon: Pontoon) {
 
 fn Writer.pedestal(edit self, edit pontoon: Pontoon, finger: Finger?) {
   name = @name("pedestal")
-  (position, position_written_at) = @position(finger?.length else pontoon.length)
+  (position, position_written_at) = @position(name, pontoon, finger)
   pedestal = Pedestal { name, place: Place { finger, position }, position_written_at }
   pontoon.pedestals.push(pedestal)
   _ = @token("\{")
@@ -100,7 +121,7 @@ fn Writer.pedestal(edit self, edit pontoon: Pontoon, finger: Finger?) {
 
 fn Writer.berth(edit self, pontoon: Pontoon, finger: Finger?) -> Berth {
   name = @name("berth")
-  (position, position_written_at) = @position(finger?.length else pontoon.length)
+  (position, position_written_at) = @position(name, pontoon, finger)
 
   // It's often exactly as long as a run, or a millimetre short of one.
   reach = @step.units * Sim.below(3 * most_steps + 1)
@@ -117,18 +138,47 @@ fn Writer.berth(edit self, pontoon: Pontoon, finger: Finger?) -> Berth {
   Berth { name, place: Place { finger, position }, cable, accepts, position_written_at }
 }
 
+fn Writer.is_flawed(self) -> Bool { 100 - Sim.below(100) <= @flaw_percent }
+
 fn Writer.name(edit self, kind: Str) -> Name {
   _ = @token(kind)
-  @name_count += 1
-  text = "{sim.one_of(stems)}{@name_count}"
+  if not @names.is_empty() and @is_flawed() { return @repeated_name(sim.one_of(@names)) }
+
+  stem = Sim.below(stems.size)
+  number = @names.count(first => first.stem == stem)
+  name = @spelled(stem, number)
+  @names.push(FirstUse { stem, number, location: name.location })
+  name
+}
+
+fn Writer.repeated_name(edit self, first: FirstUse) -> Name {
+  name = @spelled(first.stem, first.number)
+  used_at = "line {first.location.line}, column {first.location.column}"
+  message = "the name {name.text} is already used at {used_at}"
+  @problems.push(Problem { location: name.location, message })
+  name
+}
+
+fn Writer.spelled(edit self, stem: Int, number: Int) -> Name {
+  text = "{sim.one_of(stems[stem])}{number}"
   location = @token(text)
   Name { text, location }
 }
 
-fn Writer.position(edit self, walkway_length: Length) -> (Length, Location) {
-  position = @step * Sim.below(walkway_length.units / @step.units + 1)
+fn Writer.position(edit self, name: Name, pontoon: Pontoon, finger: Finger?) -> (Length, Location) {
   _ = @token("at")
-  (position, @length(position))
+  end = finger?.length else pontoon.length
+  if not @is_flawed() {
+    position = @step * Sim.below(end.units / @step.units + 1)
+    return (position, @length(position))
+  }
+
+  beyond = end + sim.one_of([Metres.units(1), @step])
+  location = @length(beyond)
+  walkway = "{walkway_title(pontoon, finger)}, which is {metres(end)} long"
+  message = "{name.text} is at {metres(beyond)}, beyond the end of {walkway}"
+  @problems.push(Problem { location, message })
+  (beyond, location)
 }
 
 fn Writer.walkway_length(edit self) -> Length {
