@@ -1,3 +1,4 @@
+import sim
 import ./samples
 
 const sample = """
@@ -122,4 +123,34 @@ test "every file of up to eight lines is read just when it nests as the spec say
 test "a file is read as the marina that was written, with each line and column" (_run: Int) {
   written = samples.draw()
   expect parse(written.text) == written.pontoons
+}
+
+// Where the problem with a file is, if it has one.
+fn blamed_in(text: Str) -> Location? {
+  _ = parse(text) catch e { return e.location }
+  none
+}
+
+test "a stray word is blamed, wherever it's put" (_run: Int) {
+  written = samples.draw()
+  token = sim.one_of(written.tokens)
+  text = "{written.text[..token.offset]} ? {written.text[token.offset..]}"
+  expect blamed_in(text) == Location { ..token.location, column: token.location.column + 1 }
+}
+
+test "a file with any token left out or doubled is refused" (_run: Int) {
+  written = samples.draw()
+  token = sim.one_of(written.tokens)
+  before = written.text[..token.offset]
+  after = written.text[token.offset + token.text.size..]
+  expect blamed_in("{before} {after}") is not none
+  expect blamed_in("{before}{token.text} {token.text}{after}") is not none
+}
+
+test "a file that's cut short is blamed on its open brace, or on its end mid-item" (_run: Int) {
+  written = samples.draw()
+  token = sim.one_of(written.tokens[1..])
+  is_between_items = token.text is "}" | "," or Kind.from_name(token.text) is not none
+  expected: Location? = if is_between_items { token.inside } else { token.location }
+  expect blamed_in(written.text[..token.offset]) == expected
 }

@@ -7,7 +7,16 @@ import ./marina {
 }
 
 // Every position is a whole number of `step`s. A walkway has only a few, so ties are common.
-pub data Sample { text: Text, pontoons: List<Pontoon>, step: Length, problems: List<Problem> }
+pub data Sample {
+  text: Text,
+  tokens: List<WrittenToken>,
+  pontoons: List<Pontoon>,
+  step: Length,
+  problems: List<Problem>,
+}
+
+// `offset` counts bytes. `inside` is the innermost `{` that's still open before it.
+pub data WrittenToken { text: Text, offset: Int, location: Location, inside: Location? }
 
 const most_steps = 5
 
@@ -48,7 +57,8 @@ pub fn draw(flaw_percent: Int = 0) -> Sample {
   if Sim.below(4) == 1 { writer.text = "\u{feff}" }
   pontoons = List.filled_by(1 + Sim.below(3), _ => writer.pontoon())
   writer.put(sim.one_of(["", "\n", " # no line end"]))
-  Sample { text: writer.text, pontoons, step: writer.step, problems: writer.problems }
+  Writer { text, tokens, step, problems, .. } = take writer
+  Sample { text, tokens, pontoons, step, problems }
 }
 
 // Prints a length as a report should, with no more decimals than it needs.
@@ -74,7 +84,8 @@ type Writer {
   here: Location = Location { line: 1, column: 1 },
   names: List<FirstUse> = [],
   problems: List<Problem> = [],
-  needs_gap: Bool = false,
+  tokens: List<WrittenToken> = [],
+  open_braces: List<Location> = [],
 }
 
 fn Writer.pontoon(edit self) -> Pontoon {
@@ -201,13 +212,18 @@ fn Writer.amperage(edit self) -> Amperage {
 
 // Returns where it begins. Only two words need a gap between them.
 fn Writer.token(edit self, text: Str) -> Location {
-  is_word = text is not "\{" | "}" | ","
-  if (is_word and @needs_gap) or Sim.below(2) == 0 { @put(sim.one_of(gaps)) }
+  needs_gap = is_word(text) and @tokens.last() is some(previous) and is_word(previous.text)
+  if needs_gap or Sim.below(2) == 0 { @put(sim.one_of(gaps)) }
+
   location = copy @here
+  @tokens.push(WrittenToken { text, offset: @text.size, location, inside: @open_braces.last() })
+  if text == "\{" { @open_braces.push(location) }
+  if text == "}" { _ = @open_braces.pop() }
   @put(text)
-  @needs_gap = is_word
   location
 }
+
+fn is_word(text: Str) -> Bool { text is not "\{" | "}" | "," }
 
 fn Writer.put(edit self, text: Str) {
   for c in text.chars {
