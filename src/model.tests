@@ -1,0 +1,145 @@
+// A slow model of the spec, which says what a sample's whole report should be. It lays the walkways
+// out as points a step apart, and finds a cable's run by spreading out from the berth. It calls
+// none of the program's functions, so that one slip can't change both.
+import ./marina { Berth, Finger, Length, Metres, Place, Pontoon, Socket }
+import ./samples { Sample, metres, walkway_title }
+
+pub data Outcome { report: Text, passes: Bool }
+
+pub fn outcome(sample: Sample) -> Outcome {
+  var report = "", berth_count = 0, powered = List<Plug>()
+  for pontoon in sample.pontoons {
+    for berth in pontoon.berths {
+      reaches = reaches_of(berth, pontoon, sample.step)
+      usable = reaches.filter(reach => reach.is_suitable and reach.needed <= berth.cable)
+      report.add(entry(pontoon, berth, reaches, usable) + "\n")
+      berth_count += 1
+      if usable is [only] {
+        powered.push(Plug { socket: only.socket.name.text, berth: berth.name.text })
+      }
+    }
+  }
+
+  failed_count = berth_count - powered.size
+  passes = failed_count == 0
+  checked = if berth_count == 1 { "1 berth" } else { "{berth_count} berths" }
+  summary = "{if passes { "PASS" } else { "FAIL" }}: {checked} checked, {failed_count} failed\n"
+  Outcome { report: report + warnings(powered) + summary, passes }
+}
+
+// ## Walking
+
+// Walkway 0 is the pontoon, and the others are its fingers, in order.
+data Point { walkway: Int, position: Length }
+
+fn point_of(place: Place, pontoon: Pontoon) -> Point {
+  finger = place.finger else return Point { walkway: 0, position: place.position }
+  index = pontoon.fingers.find(finger) else panic("a sample's fingers are all listed")
+  Point { walkway: index + 1, position: place.position }
+}
+
+fn Point.finger(self, pontoon: Pontoon) -> Finger? {
+  if @walkway == 0 { none } else { pontoon.fingers[@walkway - 1] }
+}
+
+fn Point.neighbours(self, pontoon: Pontoon, step: Length) -> List<Point> {
+  var found = List<Point>()
+  end = @finger(pontoon)?.length else pontoon.length
+  if @position > 0 { found.push(Point { ..self, position: @position - step }) }
+  if @position < end { found.push(Point { ..self, position: @position + step }) }
+  for index, finger in pontoon.fingers {
+    junction = Point { walkway: 0, position: finger.junction }
+    start = Point { walkway: index + 1, position: 0 }
+    if self == junction { found.push(start) }
+    if self == start { found.push(junction) }
+  }
+
+  found
+}
+
+// The points that a cable passes, from `start` to each point that it can get to.
+fn paths_from(start: Point, pontoon: Pontoon, step: Length) -> Map<Point, List<Point>> {
+  var paths = Map<Point, List<Point>>(), waiting = Deque<List<Point>>()
+  waiting.push_back([start])
+  while waiting.pop_front() is some(path) {
+    end = path[path.size - 1]
+    if paths.has(end) { continue }
+    for next in end.neighbours(pontoon, step) { waiting.push_back(path + [next]) }
+    paths[end] = path
+  }
+
+  paths
+}
+
+data Reach { socket: Socket, is_suitable: Bool, needed: Metres, legs: Text }
+
+// One for each socket of the pontoon, in the order of the file.
+fn reaches_of(berth: Berth, pontoon: Pontoon, step: Length) -> List<Reach> {
+  paths = paths_from(point_of(berth.place, pontoon), pontoon, step)
+  pontoon.sockets.map(socket => {
+    path = paths.get(point_of(socket.pedestal.place, pontoon)) else panic("the walkways all join")
+    var needed: Metres = 0, legs = ""
+    for leg in path.chunks_by(point => point.walkway) {
+      length = step * (leg.size - 1)
+      needed += length
+      walkway = walkway_title(pontoon, leg[0].finger(pontoon))
+      ends = "from {metres(leg[0].position)} to {metres(leg[leg.size - 1].position)}"
+      legs.add("    {metres(length)} along {walkway}, {ends}\n")
+    }
+
+    Reach { socket, is_suitable: berth.accepts.has(socket.amperage), needed, legs }
+  })
+}
+
+// ## Wording
+
+fn entry(pontoon: Pontoon, berth: Berth, reaches: [Reach], usable: [Reach]) -> Text {
+  name = berth.name.text
+  place = "{metres(berth.place.position)} on {walkway_title(pontoon, berth.place.finger)}"
+  accepts = berth.accepts.map(amperage => "{amperage}A").join(" or ")
+  facts = "  at {place}, with {metres(berth.cable)} of cable, accepts {accepts}\n"
+  match usable {
+    [] =>
+      "FAIL berth {name}: no suitable socket is in reach\n{facts}{misses(pontoon, berth, reaches)}"
+    [only] =>
+      "PASS berth {name}: one suitable socket is in reach\n{facts}{only.lines("socket", berth)}"
+    else => {
+      candidates = usable.map(reach => reach.lines("candidate", berth)).join("")
+      "FAIL berth {name}: {usable.size} suitable sockets are in reach\n{facts}{candidates}"
+    }
+  }
+}
+
+fn misses(pontoon: Pontoon, berth: Berth, reaches: [Reach]) -> Text {
+  searched = "on pontoon {pontoon.name.text} or its fingers"
+  by_distance = reaches.sorted_by(reach => (reach.needed, not reach.is_suitable))
+  nearest = by_distance.first() else return "  there is no socket {searched}\n"
+  if nearest.is_suitable { return nearest.lines("nearest miss", berth) }
+  nearest.lines("nearest miss", berth) + match by_distance.first_where(reach => reach.is_suitable) {
+    some(suitable) => suitable.lines("nearest suitable", berth)
+    none => "  there is no suitable socket {searched}\n"
+  }
+}
+
+fn Reach.lines(self, role: Str, berth: Berth) -> Text {
+  spare = berth.cable - @needed
+  margin = "{metres(spare.abs())} {if spare < 0 { "too far" } else { "to spare" }}"
+  title = "{@socket.name.text} ({@socket.amperage}A, pedestal {@socket.pedestal.name.text})"
+  mismatch = if @is_suitable { "" } else { ", wrong amperage" }
+  "  {role}: {title}, {metres(@needed)} away, {margin}{mismatch}\n{@legs}"
+}
+
+// The names of a berth that passes, and of its socket.
+data Plug { socket: Text, berth: Text }
+
+fn warnings(powered: [Plug]) -> Text {
+  var text = ""
+  for plug in powered {
+    berths = powered.filter(other => other.socket == plug.socket).map(other => other.berth)
+    if berths.size > 1 and berths[0] == plug.berth {
+      text.add("WARNING: socket {plug.socket} is shared by berths {berths.join(", ")}\n")
+    }
+  }
+
+  text
+}
