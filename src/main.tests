@@ -1,5 +1,8 @@
 // These tests run the real main on a simulated machine.
+import sim
 import server/scenarios { CommandResult, run_command, start_command }
+import ./model
+import ./samples
 
 const good = """
   # Every part of the grammar is here.
@@ -113,4 +116,18 @@ test "a reader that goes away ends the tool with 141" with scenarios {
     process.close_output()
     expect process.wait_for_exit(1m) == 141
   })
+}
+
+test "a generated file gets the model's report, or its problems, and their exit code" (_run: Int)
+    with scenarios {
+  written = samples.draw(flaw_percent: sim.one_of([0, 0, 5]))
+  expected = if written.problems.is_empty() {
+    outcome = model.outcome(written)
+    CommandResult { exit_code: if outcome.passes { 0 } else { 1 }, stdout: outcome.report }
+  } else {
+    lines = written.problems.map(p => "-:{p.location.line}:{p.location.column}: {p.message}\n")
+    CommandResult { exit_code: 2, stderr: lines.join("") }
+  }
+
+  with_tool(() => { expect run_command("-", input: written.text) == expected })
 }
