@@ -7,15 +7,20 @@ pub type Layout { pub readonly pontoons: List<Pontoon> }
   claim is_sound(@pontoons)
 
 // The problems are in the order of the file.
-pub data Malformed { problems: List<Problem> }
+pub type Malformed { pub readonly problems: List<Problem> }
+  claim @problems.size > 0
 
 pub fn read(text: Str) -> Layout {
+  claim succeeds == (parser.parse(text) returns parsed and is_sound(parsed))
+  claim if succeeds { result.pontoons == parser.parse(text) }
+
   pontoons = parser.parse(text) catch problem { fail Malformed { problems: [problem] } }
   Layout.new(pontoons)
 }
 
 fn Layout.new(take pontoons: List<Pontoon>) -> Layout {
   claim succeeds == is_sound(old pontoons)
+  claim if succeeds { result.pontoons == old pontoons }
 
   problems = repeated_names(all_names(pontoons)) + pontoons.flat_map(pontoon => overruns(pontoon))
   if problems.is_empty() { return Layout { pontoons } }

@@ -15,6 +15,11 @@ data Options {
 Options is cli.Cli { file as "FILE" }
 
 fn main() -> u8 {
+  // All of the file is checked, and the exit code is that check's.
+  claim after io.Reader.read_all(_) returned contents { check(_, contents.utf8_lossy()) called }
+  claim every check(_, _) returned code { result == code }
+  claim if io.Reader.read_all failed _ { result == 2 }
+
   options = cli.read<Options>("pontoon") catch e { return cli.report(e) }
   contents = io.reader_or_stdin(options.file.path()).read_all() catch e {
     return io.report(2, "pontoon: {e}")
@@ -28,6 +33,20 @@ fn main() -> u8 {
 fn check(file_name: Str, text: Str) -> u8 {
   claim if result == 0 {
     any layout.read(given) returned found { given == text and survey.every_berth_passes(found) }
+  }
+
+  claim if layout.read(text) returns found {
+    if io.with_stdout failed _ {
+      result == 3
+    } else {
+      survey.run(found, _) returned _
+        and result == if survey.every_berth_passes(found) { 0 } else { 1 }
+    }
+  }
+
+  // A malformed file gets a message for each problem, and no verdicts.
+  claim if layout.read(text) fails malformed {
+    result == 2 and io.print_error.calls.size == malformed.problems.size and survey.run never called
   }
 
   marina_layout = layout.read(text) catch malformed {
