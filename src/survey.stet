@@ -1,7 +1,7 @@
 // Goes through every berth of a marina.
 import io
 import ./layout { Layout }
-import ./marina { Pontoon }
+import ./marina { Berth, Pontoon }
 import ./power
 import ./report
 
@@ -13,8 +13,32 @@ type Users = Map<Text, List<Text>>
 pub fn run(marina_layout: Layout, write: fn([u8]) fails io.Error) -> Bool {
   claim if succeeds { result == every_berth_passes(marina_layout) }
 
+  // Each socket that powers several berths gets a warning that names them all, and no other does.
+  claim before report.sharing_warning(socket, berths) {
+    berths.size > 1 and berths == berths_using(socket, marina_layout.pontoons)
+  }
+
+  claim if succeeds {
+    every socket: Text {
+      if berths_using(socket, marina_layout.pontoons).size > 1 {
+        report.sharing_warning(socket, _) called
+      }
+    }
+  }
+
+  // The last line has the true counts.
+  claim before report.summary(berth_count, failed_count) {
+    berth_count == marina_layout.pontoons.sum(pontoon => pontoon.berths.size)
+      and failed_count == marina_layout.pontoons.sum(pontoon => failing_count(pontoon))
+  }
+
   var failed_count = 0, users = Users()
-  for pontoon in marina_layout.pontoons {
+  for at, pontoon in marina_layout.pontoons {
+    invariant failed_count == marina_layout.pontoons[..at].sum(done => failing_count(done))
+    invariant every socket: Text {
+      listed(users, socket) == berths_using(socket, marina_layout.pontoons[..at])
+    }
+
     failed_count += survey_pontoon(pontoon, edit users, write)
   }
 
@@ -30,9 +54,21 @@ pub fn run(marina_layout: Layout, write: fn([u8]) fails io.Error) -> Bool {
 // Returns how many of its berths fail.
 fn survey_pontoon(pontoon: Pontoon, edit users: Users, write: fn([u8]) fails io.Error) -> Size {
   claim if succeeds { (result == 0) == has_one_socket_per_berth(pontoon) }
+  claim if succeeds { result == failing_count(pontoon) }
+  claim if succeeds {
+    every socket: Text {
+      listed(users, socket)
+        == listed(old users, socket) + names_using(socket, pontoon.berths, pontoon)
+    }
+  }
 
   var failed_count: Size = 0
-  for berth in pontoon.berths {
+  for at, berth in pontoon.berths {
+    invariant every socket: Text {
+      listed(users, socket)
+        == listed(old users, socket) + names_using(socket, pontoon.berths[..at], pontoon)
+    }
+
     verdict = power.judge(berth, pontoon.sockets)
     match verdict {
       :powered(socket) => users.get_or_insert(socket.name.text, []).push(berth.name.text)
@@ -53,4 +89,28 @@ spec fn has_one_socket_per_berth(pontoon: Pontoon) -> Bool {
   every berth in pontoon.berths {
     pontoon.sockets.count(socket => power.can_power(berth, socket)) == 1
   }
+}
+
+spec fn failing_count(pontoon: Pontoon) -> Int {
+  pontoon.berths.count(
+    berth => pontoon.sockets.count(socket => power.can_power(berth, socket)) != 1
+  )
+}
+
+// The names of the berths whose one socket has this name, in the order of the file.
+spec fn berths_using(socket: Text, pontoons: [Pontoon]) -> [Text] {
+  pontoons.flat_map(pontoon => names_using(socket, pontoon.berths, pontoon))
+}
+
+spec fn names_using(socket: Text, berths: [Berth], pontoon: Pontoon) -> [Text] {
+  berths.filter(berth => is_plugged_into(socket, berth, pontoon)).map(berth => berth.name.text)
+}
+
+spec fn is_plugged_into(name: Text, berth: Berth, pontoon: Pontoon) -> Bool {
+  pontoon.sockets.filter(socket => power.can_power(berth, socket)) is [only]
+    and only.name.text == name
+}
+
+spec fn listed(users: Users, socket: Text) -> [Text] {
+  if users.get(socket) is some(berths) { berths } else { [] }
 }
