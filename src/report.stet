@@ -4,6 +4,8 @@ import ./power { Misses, Verdict }
 import ./route
 
 pub fn berth_entry(pontoon: Pontoon, berth: Berth, verdict: Verdict) -> Text {
+  claim result.starts_with(if verdict is :powered(_) { "PASS" } else { "FAIL" })
+
   (mark, finding, details) = match verdict {
     :powered(socket) =>
       ("PASS", "one suitable socket is in reach", socket_entry("socket", pontoon, berth, socket))
@@ -59,6 +61,8 @@ pub fn sharing_warning(socket: Str, berths: [Text]) -> Text {
 }
 
 pub fn summary(berth_count: Int, failed_count: Int) -> Text {
+  claim result.starts_with(if failed_count == 0 { "PASS" } else { "FAIL" })
+
   mark = if failed_count == 0 { "PASS" } else { "FAIL" }
   "{mark}: {berth_count.with_noun("berth", "berths")} checked, {failed_count.with_commas()} failed\n"
 }

@@ -13,6 +13,17 @@ type Users = Map<Text, List<Text>>
 pub fn run(marina_layout: Layout, write: fn([u8]) fails io.Error) -> Bool {
   claim if succeeds { result == every_berth_passes(marina_layout) }
 
+  // Every berth gets an entry, with the verdict that its own pontoon's sockets give.
+  claim if succeeds {
+    every pontoon in marina_layout.pontoons { has_entries(pontoon) }
+  }
+
+  claim before report.berth_entry(pontoon, berth, verdict) {
+    marina_layout.pontoons.has(pontoon)
+      and pontoon.berths.has(berth)
+      and verdict == power.judge(berth, pontoon.sockets)
+  }
+
   // Each socket that powers several berths gets a warning that names them all, and no other does.
   claim before report.sharing_warning(socket, berths) {
     berths.size > 1 and berths == berths_using(socket, marina_layout.pontoons)
@@ -55,6 +66,7 @@ pub fn run(marina_layout: Layout, write: fn([u8]) fails io.Error) -> Bool {
 fn survey_pontoon(pontoon: Pontoon, edit users: Users, write: fn([u8]) fails io.Error) -> Size {
   claim if succeeds { (result == 0) == has_one_socket_per_berth(pontoon) }
   claim if succeeds { result == failing_count(pontoon) }
+  claim if succeeds { has_entries(pontoon) }
   claim if succeeds {
     every socket: Text {
       listed(users, socket)
@@ -89,6 +101,10 @@ spec fn has_one_socket_per_berth(pontoon: Pontoon) -> Bool {
   every berth in pontoon.berths {
     pontoon.sockets.count(socket => power.can_power(berth, socket)) == 1
   }
+}
+
+spec fn has_entries(pontoon: Pontoon) -> Bool {
+  every berth in pontoon.berths { report.berth_entry(pontoon, berth, _) called }
 }
 
 spec fn failing_count(pontoon: Pontoon) -> Int {
