@@ -25,8 +25,9 @@ pub fn judge(berth: Berth, sockets: [Socket]) -> Verdict {
     :powered(socket) => sockets.has(socket) and can_power(berth, socket)
     :ambiguous(candidates) =>
       candidates.size > 1 and candidates == sockets.filter(socket => can_power(berth, socket))
-    :unpowered(misses) =>
-      not sockets.any(socket => can_power(berth, socket)) and are_nearest(misses, berth, sockets)
+    :unpowered(misses) => not sockets.any(socket => can_power(berth, socket))
+      and are_nearest(misses, berth, sockets)
+      and breaks_ties(misses, berth, sockets)
   }
 
   candidates = sockets.filter(socket => is_suitable(berth, socket) and is_in_reach(berth, socket))
@@ -39,6 +40,7 @@ pub fn judge(berth: Berth, sockets: [Socket]) -> Verdict {
 
 fn nearest_misses(berth: Berth, sockets: [Socket]) -> Misses {
   claim are_nearest(result, berth, sockets)
+  claim breaks_ties(result, berth, sockets)
 
   // Of sockets that are equally near, as on one pedestal, a suitable one misses by less.
   nearest = sockets.min_by(socket => (cable_needed(berth, socket), not is_suitable(berth, socket)))
@@ -73,4 +75,13 @@ spec fn is_nearest(found: Socket?, berth: Berth, sockets: [Socket]) -> Bool {
     route.distance(berth.place, nearest.pedestal.place)
       <= route.distance(berth.place, socket.pedestal.place)
   }
+}
+
+// Of the sockets that are as near as the nearest miss, it's the first suitable one, if there is
+// one.
+spec fn breaks_ties(misses: Misses, berth: Berth, sockets: [Socket]) -> Bool {
+  nearest = misses.nearest else return true
+  tied = sockets.filter(socket => cable_needed(berth, socket) == cable_needed(berth, nearest))
+  misses.nearest
+    == (tied.first_where(socket => berth.accepts.has(socket.amperage)) else tied.first())
 }
