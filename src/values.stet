@@ -14,6 +14,10 @@ pub fn unexpected(token: Token, expected: Str) -> Problem {
 }
 
 pub fn name(token: Token, kind: Kind) -> Name {
+  claim if succeeds {
+    result.text == token.text and result.location == token.location
+  }
+
   word = token.text
   if word is "" | "\{" | "}" | "," or keywords.has(word) or Kind.from_name(word) is not none {
     fail unexpected(token, "the {kind.name}'s name")
@@ -35,6 +39,9 @@ fn is_name_char(c: Char) -> Bool {
 fn is_accent(c: Char) -> Bool { unicode.category(c).label.starts_with("M") }
 
 pub fn length(token: Token) -> Length {
+  claim succeeds == (millimetres_in(token.text) is some(count) and count <= marina.max_length.units)
+  claim if succeeds { millimetres_in(token.text) == result.units }
+
   expected = "metres, such as 12m or 7.5m"
   number = token.text.strip_suffix("m") else fail unexpected(token, expected)
   (whole, decimals) = number.cut('.')
@@ -49,6 +56,9 @@ pub fn length(token: Token) -> Length {
 }
 
 pub fn amperage(token: Token) -> Amperage {
+  claim succeeds == (amperes_in(token.text) is some(count) and 1 <= count < 1 << 63)
+  claim if succeeds { amperes_in(token.text) == result }
+
   expected = "a whole amperage above zero, such as 16A"
   digits = token.text.strip_suffix("A") else fail unexpected(token, expected)
   if not is_digits(digits) { fail unexpected(token, expected) }
@@ -58,4 +68,22 @@ pub fn amperage(token: Token) -> Amperage {
 
 fn is_digits(text: Str) -> Bool {
   not text.is_empty() and text.bytes.all(byte => byte.is_digit())
+}
+
+// What a word such as 7.5m or 16A means, if it has the form that README.md gives.
+pub spec fn millimetres_in(word: [u8]) -> Int? {
+  number = try word.strip_suffix("m")
+  (whole, fraction) = number.cut('.')
+  if not are_digits(whole) { return none }
+  if fraction is some(digits) and not (are_digits(digits) and digits.size <= 3) { return none }
+  (try Metres.read(number)).units
+}
+
+pub spec fn amperes_in(word: [u8]) -> Int? {
+  digits = try word.strip_suffix("A")
+  if are_digits(digits) { parsed_int(digits) } else { none }
+}
+
+spec fn are_digits(word: [u8]) -> Bool {
+  word.size > 0 and every byte in word { '0' <= byte <= '9' }
 }
