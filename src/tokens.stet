@@ -4,41 +4,65 @@ import ./marina { Location }
 // The text is empty at the end of the file.
 pub data Token { text: Str, location: Location }
 
-pub type Tokens { rest: Str, line: Int = 1, column: Int = 1 }
+pub type Tokens { cursor: Cursor }
+  claim is_at_token(@cursor.rest)
+
+type Cursor { rest: Str, line: Int = 1, column: Int = 1 }
 
 const punctuation = ascii_set("\{},")
 const line_ends = ascii_set("\r\n")
 const word_ends = ascii_set("\{},# \t\r\n")
 
 pub fn Tokens.new(text: Str) -> Tokens {
-  var tokens = Tokens { rest: text.trim_prefix("\u{feff}") }
-  tokens.skip_blanks()
-  tokens
+  claim result.words() == words_of_file(text)
+
+  var cursor = Cursor { rest: text.trim_prefix("\u{feff}") }
+  cursor.skip_blanks()
+  Tokens { cursor }
 }
 
 pub fn Tokens.peek(self) -> Token {
-  word_size = @rest.find_in(word_ends) else @rest.size
-  size = if @rest.get(0) is some(byte) and punctuation.has(byte) { 1 } else { word_size }
-  Token { text: @rest[..size], location: Location { line: @line, column: @column } }
+  claim result.text.is_empty() == (@words().size == 0)
+  claim if @words().size > 0 { result.text == @words()[0] }
+
+  Cursor { rest, line, column } = @cursor
+  word_size = rest.find_in(word_ends) else rest.size
+  size = if rest.get(0) is some(byte) and punctuation.has(byte) { 1 } else { word_size }
+  Token { text: rest[..size], location: Location { line, column } }
 }
 
 pub fn Tokens.next(edit self) -> Token {
+  claim if result.text.is_empty() {
+    (old self).words().size == 0 and @words().size == 0
+  } else {
+    (old self).words() == [result.text.bytes] + @words()
+  }
+
   token = @peek()
-  @advance(token.text.size)
-  @skip_blanks()
+  @cursor.advance(token.text.size)
+  @cursor.skip_blanks()
   token
 }
 
 // Skips the next token if it's this one.
 pub fn Tokens.eat(edit self, text: Str) -> Bool {
+  require not text.is_empty()
+
+  claim result == ((old self).words().first() == text.bytes)
+  claim (old self).words() == if result { [text.bytes] + @words() } else { @words() }
+
   if @peek().text != text { return false }
   _ = @next()
   true
 }
 
 // A lone CR ends a line too. Otherwise a comment could hide berths that an editor shows below it.
-fn Tokens.skip_blanks(edit self) {
+fn Cursor.skip_blanks(edit self) {
+  claim is_at_token(@rest) and words_in(@rest) == words_in(old @rest)
+
   while @rest.get(0) is some(byte) {
+    invariant words_in(@rest) == words_in(old @rest)
+
     match byte {
       ' ' | '\t' => @advance(1)
       '#' => @advance(@rest.find_in(line_ends) else @rest.size)
@@ -52,7 +76,37 @@ fn Tokens.skip_blanks(edit self) {
   }
 }
 
-fn Tokens.advance(edit self, byte_count: Size) {
+fn Cursor.advance(edit self, byte_count: Size) {
   @column += @rest[..byte_count].char_count()
   @rest = @rest[byte_count..]
 }
+
+// The words, braces and commas that are still to come.
+pub spec fn Tokens.words(self) -> [[u8]] { words_in(@cursor.rest) }
+
+pub spec fn words_of_file(text: [u8]) -> [[u8]] {
+  words_in(text.strip_prefix("\u{feff}") else text)
+}
+
+spec fn words_in(text: [u8]) -> [[u8]] {
+  decreases text.size
+
+  first = text.first() else return []
+  if is_blank(first) { return words_in(text[1..]) }
+  if first == '#' {
+    return words_in(text[text.find_where(byte => byte is '\r' | '\n') else text.size..])
+  }
+
+  size = if is_mark(first) { 1 } else { text.find_where(byte => ends_word(byte)) else text.size }
+  [text[..size]] + words_in(text[size..])
+}
+
+spec fn is_at_token(text: [u8]) -> Bool {
+  text.size == 0 or not (is_blank(text[0]) or text[0] == '#')
+}
+
+spec fn ends_word(byte: u8) -> Bool { is_blank(byte) or is_mark(byte) or byte == '#' }
+
+spec fn is_blank(byte: u8) -> Bool { byte is ' ' | '\t' | '\r' | '\n' }
+
+spec fn is_mark(byte: u8) -> Bool { byte is '{' | '}' | ',' }
