@@ -1,6 +1,7 @@
 // Reads the nesting of a layout file. README.md has the grammar.
 //
 // It stops at the first mistake, since after that it can't tell what's inside what.
+import ./grammar { Item, Progress, is_well_formed, listed, loses_nothing, pontoon_thing, written }
 import ./marina {
   Berth, Finger, Kind, Length, Location, Name, Pedestal, Place, Pontoon, Problem, Socket,
 }
@@ -11,8 +12,18 @@ import ./values
 type Block { kind: Kind, name: Name, opened_at: Location }
 
 pub fn parse(text: Str) -> List<Pontoon> {
+  claim if succeeds { grammar.describes(tokens.words_of_file(text), result) }
+
   var input = Tokens(text), pontoons = List<Pontoon>()
+  spec file = input.words()
   while pontoons.is_empty() or not input.peek().text.is_empty() {
+    invariant if pontoons.is_empty() { input.words() == file } else { file.size > 0 }
+    invariant is_well_formed(file, []) == is_well_formed(input.words(), [])
+    invariant every kind: Kind {
+      written(kind, file, [])
+        == pontoons.flat_map(pontoon => listed(kind, pontoon)) + written(kind, input.words(), [])
+    }
+
     token = input.next()
     if token.text == "}" {
       fail Problem { location: token.location, message: "this `}` has nothing to close" }
@@ -27,6 +38,13 @@ pub fn parse(text: Str) -> List<Pontoon> {
 }
 
 fn parse_pontoon(edit input: Tokens) -> Pontoon {
+  claim if succeeds {
+    before = ["pontoon".bytes] + (old input).words()
+    is_well_formed(before, []) == is_well_formed(input.words(), []) and every kind: Kind {
+      written(kind, before, []) == listed(kind, result) + written(kind, input.words(), [])
+    }
+  }
+
   name = values.name(input.next(), :pontoon)
   var pontoon = Pontoon { name, length: values.length(value_of(edit input, "length")) }
   parse_walkway(edit input, edit pontoon, finger: none)
@@ -34,6 +52,10 @@ fn parse_pontoon(edit input: Tokens) -> Pontoon {
 }
 
 fn parse_finger(edit input: Tokens, edit pontoon: Pontoon) {
+  claim if succeeds {
+    took_item("finger", none, old input, old pontoon, input, pontoon)
+  }
+
   name = values.name(input.next(), :finger)
   (junction, position_written_at) = parse_position(edit input)
   length = values.length(value_of(edit input, "length"))
@@ -44,12 +66,25 @@ fn parse_finger(edit input: Tokens, edit pontoon: Pontoon) {
 
 // Reads the braces of a finger, or of the pontoon itself if there's no finger.
 fn parse_walkway(edit input: Tokens, edit pontoon: Pontoon, finger: Finger?) {
+  claim if succeeds {
+    open = grammar.walkway_path(pontoon_thing(pontoon), finger)
+    (old input).words() is ["\{", ..]
+      and loses_nothing(
+        Progress { pontoon: old pontoon, words: (old input).words()[1..], open },
+        Progress { pontoon, words: input.words(), open: open[..open.size - 1] },
+      )
+  }
+
   block = match finger {
     some(inner) => open_block(edit input, :finger, inner.name)
     none => open_block(edit input, :pontoon, pontoon.name)
   }
 
+  spec open = grammar.walkway_path(pontoon_thing(pontoon), finger)
+  spec start = Progress { pontoon, words: input.words(), open }
   while next_in(edit input, block) is some(token) {
+    invariant loses_nothing(start, Progress { pontoon, words: input.words(), open })
+
     match Kind.from_name(token.text) {
       some(:finger) if finger is none => parse_finger(edit input, edit pontoon)
       some(:pedestal) => parse_pedestal(edit input, edit pontoon, finger)
@@ -60,13 +95,21 @@ fn parse_walkway(edit input: Tokens, edit pontoon: Pontoon, finger: Finger?) {
 }
 
 fn parse_pedestal(edit input: Tokens, edit pontoon: Pontoon, finger: Finger?) {
+  claim if succeeds {
+    took_item("pedestal", finger, old input, old pontoon, input, pontoon)
+  }
+
   name = values.name(input.next(), :pedestal)
   (position, position_written_at) = parse_position(edit input)
   pedestal = Pedestal { name, place: Place { finger, position }, position_written_at }
   pontoon.pedestals.push(pedestal)
 
   block = open_block(edit input, :pedestal, name)
+  spec open = grammar.pedestal_path(pontoon_thing(pontoon), pedestal)
+  spec start = Progress { pontoon, words: input.words(), open }
   while next_in(edit input, block) is some(token) {
+    invariant loses_nothing(start, Progress { pontoon, words: input.words(), open })
+
     if token.text != "socket" { fail block.refuse(token) }
     socket_name = values.name(input.next(), :socket)
     amperage = values.amperage(input.next())
@@ -75,21 +118,46 @@ fn parse_pedestal(edit input: Tokens, edit pontoon: Pontoon, finger: Finger?) {
 }
 
 fn parse_berth(edit input: Tokens, finger: Finger?) -> Berth {
+  claim if succeeds {
+    result.place.finger == finger
+      and grammar.first_item(["berth".bytes] + (old input).words())
+        == Item { thing: grammar.berth_thing(result), rest: input.words() }
+  }
+
   name = values.name(input.next(), :berth)
   (position, position_written_at) = parse_position(edit input)
   cable = values.length(value_of(edit input, "cable"))
-  var accepts: List<marina.Amperage> = [values.amperage(value_of(edit input, "accepts"))]
-  while input.eat(",") { accepts.push(values.amperage(input.next())) }
-  Berth { name, place: Place { finger, position }, cable, accepts, position_written_at }
+  accepts: List<marina.Amperage> = [values.amperage(value_of(edit input, "accepts"))]
+  var berth = Berth { name, place: Place { finger, position }, cable, accepts, position_written_at }
+  while input.eat(",") {
+    invariant grammar.first_item(["berth".bytes] + (old input).words())
+      == grammar.with_amperages(grammar.berth_thing(berth), input.words())
+
+    berth.accepts.push(values.amperage(input.next()))
+  }
+
+  berth
 }
 
 fn parse_position(edit input: Tokens) -> (Length, Location) {
+  claim if succeeds {
+    (old input).words() is ["at", word, ..]
+      and values.millimetres_in(word) == result.0.units
+      and input.words() == (old input).words()[2..]
+  }
+
   token = value_of(edit input, "at")
   (values.length(token), token.location)
 }
 
 // Reads a keyword, and returns the token after it.
 fn value_of(edit input: Tokens, keyword: Str) -> Token {
+  require not keyword.is_empty()
+
+  claim if succeeds and not result.text.is_empty() {
+    (old input).words() == [keyword.bytes, result.text.bytes] + input.words()
+  }
+
   if not input.eat(keyword) { fail values.unexpected(input.peek(), "`{keyword}`") }
   input.next()
 }
@@ -131,4 +199,20 @@ fn Block.refuse(self, token: Token) -> Problem {
 fn misplaced(token: Token, kind: Kind, found: Str) -> Problem {
   message = "a {kind.name} belongs {kind.belongs_in}, but this one is {found}"
   Problem { location: token.location, message }
+}
+
+// The item that began with this keyword, on this walkway, has gone from the input to the pontoon.
+spec fn took_item(
+  keyword: [u8],
+  finger: Finger?,
+  old_input: Tokens,
+  old_pontoon: Pontoon,
+  input: Tokens,
+  pontoon: Pontoon,
+) -> Bool {
+  open = grammar.walkway_path(pontoon_thing(pontoon), finger)
+  loses_nothing(
+    Progress { pontoon: old_pontoon, words: [keyword] + old_input.words(), open },
+    Progress { pontoon, words: input.words(), open },
+  )
 }

@@ -15,8 +15,10 @@ pub fn unexpected(token: Token, expected: Str) -> Problem {
 
 pub fn name(token: Token, kind: Kind) -> Name {
   claim if succeeds {
-    result.text == token.text and result.location == token.location
+    result == Name { text: token.text, location: token.location }
   }
+
+  claim if token.text.is_empty() { fails }
 
   word = token.text
   if word is "" | "\{" | "}" | "," or keywords.has(word) or Kind.from_name(word) is not none {
@@ -72,7 +74,10 @@ fn is_digits(text: Str) -> Bool {
 
 // What a word such as 7.5m or 16A means, if it has the form that README.md gives.
 pub spec fn millimetres_in(word: [u8]) -> Int? {
+  opaque
+
   number = try word.strip_suffix("m")
+  if number.size > Size.max_items() { return none }  // No file is this long.
   (whole, fraction) = number.cut('.')
   if not are_digits(whole) { return none }
   if fraction is some(digits) and not (are_digits(digits) and digits.size <= 3) { return none }
@@ -80,6 +85,8 @@ pub spec fn millimetres_in(word: [u8]) -> Int? {
 }
 
 pub spec fn amperes_in(word: [u8]) -> Int? {
+  opaque
+
   digits = try word.strip_suffix("A")
   if are_digits(digits) { parsed_int(digits) } else { none }
 }
