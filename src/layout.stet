@@ -1,10 +1,12 @@
 // A layout that's fit to be judged: its names are unique, and everything is on its walkway.
 import unicode
-import ./marina { Location, Name, Place, Pontoon, Problem, in_metres }
+import ./marina { Berth, Location, Name, Place, Pontoon, Problem, Socket, in_metres }
 import ./parser
+import ./route
 
 pub type Layout { pub readonly pontoons: List<Pontoon> }
   claim is_sound(@pontoons)
+  claim every pontoon in @pontoons { pontoon.is_joined_up() }
 
 // The problems are in the order of the file.
 pub type Malformed { pub readonly problems: List<Problem> }
@@ -19,6 +21,8 @@ pub fn read(text: Str) -> Layout {
 }
 
 fn Layout.new(take pontoons: List<Pontoon>) -> Layout {
+  proved require every pontoon in pontoons { pontoon.is_joined_up() }
+
   claim succeeds == is_sound(old pontoons)
   claim if succeeds { result.pontoons == old pontoons }
 
@@ -119,5 +123,22 @@ spec fn is_on_walkway(place: Place, pontoon: Pontoon) -> Bool {
   match place.finger {
     some(finger) => place.position <= finger.length
     none => place.position <= pontoon.length
+  }
+}
+
+// No cable is laid over water: each leg is on a walkway of the berth's pontoon, between its ends.
+pub proof fn runs_stay_on_walkways(
+  marina_layout: Layout,
+  pontoon: Pontoon,
+  berth: Berth,
+  socket: Socket,
+) {
+  require marina_layout.pontoons.has(pontoon),
+    pontoon.berths.has(berth),
+    pontoon.sockets.has(socket)
+
+  claim every leg in route.legs(berth.place, socket.pedestal.place) {
+    end = leg.finger?.length else pontoon.length
+    pontoon.has_walkway(leg.finger) and leg.from <= end and leg.to <= end
   }
 }

@@ -62,3 +62,14 @@ pub data Pontoon {
 pub fn Pontoon.walkway_title(self, finger: Finger?) -> Text {
   if finger is some(named) { "finger {named.name.text}" } else { "pontoon {@name.text}" }
 }
+
+// Every pedestal and finger that something is on is one of this pontoon's own.
+pub spec fn Pontoon.is_joined_up(self) -> Bool {
+  @sockets.all(socket => @pedestals.has(socket.pedestal))
+    and @pedestals.all(pedestal => @has_walkway(pedestal.place.finger))
+    and @berths.all(berth => @has_walkway(berth.place.finger))
+}
+
+pub spec fn Pontoon.has_walkway(self, finger: Finger?) -> Bool {
+  if finger is some(named) { @fingers.has(named) } else { true }
+}

@@ -13,6 +13,9 @@ type Block { kind: Kind, name: Name, opened_at: Location }
 
 pub fn parse(text: Str) -> List<Pontoon> {
   claim if succeeds { grammar.describes(tokens.words_of_file(text), result) }
+  claim if succeeds {
+    every pontoon in result { pontoon.is_joined_up() }
+  }
 
   var input = Tokens(text), pontoons = List<Pontoon>()
   spec file = input.words()
@@ -45,6 +48,8 @@ fn parse_pontoon(edit input: Tokens) -> Pontoon {
     }
   }
 
+  claim if succeeds { result.is_joined_up() }
+
   name = values.name(input.next(), :pontoon)
   var pontoon = Pontoon { name, length: values.length(value_of(edit input, "length")) }
   parse_walkway(edit input, edit pontoon, finger: none)
@@ -55,6 +60,8 @@ fn parse_finger(edit input: Tokens, edit pontoon: Pontoon) {
   claim if succeeds {
     took_item("finger", none, old input, old pontoon, input, pontoon)
   }
+
+  claim if succeeds and (old pontoon).is_joined_up() { pontoon.is_joined_up() }
 
   name = values.name(input.next(), :finger)
   (junction, position_written_at) = parse_position(edit input)
@@ -73,6 +80,10 @@ fn parse_walkway(edit input: Tokens, edit pontoon: Pontoon, finger: Finger?) {
         Progress { pontoon: old pontoon, words: (old input).words()[1..], open },
         Progress { pontoon, words: input.words(), open: open[..open.size - 1] },
       )
+  }
+
+  claim if succeeds and (old pontoon).is_joined_up() and (old pontoon).has_walkway(finger) {
+    pontoon.is_joined_up()
   }
 
   block = match finger {
@@ -97,6 +108,11 @@ fn parse_walkway(edit input: Tokens, edit pontoon: Pontoon, finger: Finger?) {
 fn parse_pedestal(edit input: Tokens, edit pontoon: Pontoon, finger: Finger?) {
   claim if succeeds {
     took_item("pedestal", finger, old input, old pontoon, input, pontoon)
+  }
+
+  claim pontoon.fingers == old pontoon.fingers
+  claim if succeeds and (old pontoon).is_joined_up() and pontoon.has_walkway(finger) {
+    pontoon.is_joined_up()
   }
 
   name = values.name(input.next(), :pedestal)
