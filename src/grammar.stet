@@ -122,7 +122,7 @@ pub spec fn pedestal_path(pontoon: Thing, pedestal: Pedestal) -> [Thing] {
     + [Thing { kind: :pedestal, name: pedestal.name.text, numbers }]
 }
 
-spec fn socket_thing(socket: Socket) -> Thing {
+pub spec fn socket_thing(socket: Socket) -> Thing {
   Thing { kind: :socket, name: socket.name.text, numbers: [socket.amperage] }
 }
 

@@ -13,6 +13,7 @@ pub type Malformed { pub readonly problems: List<Problem> }
   claim @problems.size > 0
 
 pub fn read(text: Str) -> Layout {
+  claim terminates
   claim succeeds == (parser.parse(text) returns parsed and is_sound(parsed))
   claim if succeeds { result.pontoons == parser.parse(text) }
 

@@ -1,6 +1,8 @@
 // pontoon FILE
 //
 // Reads a marina's layout file, and reports on each berth's power. README.md has the exit codes.
+must only panic explicitly
+
 import cli
 import io
 import printf

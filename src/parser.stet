@@ -20,6 +20,7 @@ pub fn parse(text: Str) -> List<Pontoon> {
   var input = Tokens(text), pontoons = List<Pontoon>()
   spec file = input.words()
   while pontoons.is_empty() or not input.peek().text.is_empty() {
+    decreases input.words().size
     invariant if pontoons.is_empty() { input.words() == file } else { file.size > 0 }
     invariant is_well_formed(file, []) == is_well_formed(input.words(), [])
     invariant every kind: Kind {
@@ -49,6 +50,7 @@ fn parse_pontoon(edit input: Tokens) -> Pontoon {
   }
 
   claim if succeeds { result.is_joined_up() }
+  claim if succeeds { input.words().size < (old input).words().size }
 
   name = values.name(input.next(), :pontoon)
   var pontoon = Pontoon { name, length: values.length(value_of(edit input, "length")) }
@@ -57,6 +59,8 @@ fn parse_pontoon(edit input: Tokens) -> Pontoon {
 }
 
 fn parse_finger(edit input: Tokens, edit pontoon: Pontoon) {
+  decreases input.words().size
+  claim if succeeds { input.words().size < (old input).words().size }
   claim if succeeds {
     took_item("finger", none, old input, old pontoon, input, pontoon)
   }
@@ -73,6 +77,8 @@ fn parse_finger(edit input: Tokens, edit pontoon: Pontoon) {
 
 // Reads the braces of a finger, or of the pontoon itself if there's no finger.
 fn parse_walkway(edit input: Tokens, edit pontoon: Pontoon, finger: Finger?) {
+  decreases input.words().size
+  claim if succeeds { input.words().size < (old input).words().size }
   claim if succeeds {
     open = grammar.walkway_path(pontoon_thing(pontoon), finger)
     (old input).words() is ["\{", ..]
@@ -95,6 +101,8 @@ fn parse_walkway(edit input: Tokens, edit pontoon: Pontoon, finger: Finger?) {
   spec start = Progress { pontoon, words: input.words(), open }
   while next_in(edit input, block) is some(token) {
     invariant loses_nothing(start, Progress { pontoon, words: input.words(), open })
+    invariant input.words().size < (old input).words().size
+    decreases input.words().size
 
     match Kind.from_name(token.text) {
       some(:finger) if finger is none => parse_finger(edit input, edit pontoon)
@@ -106,6 +114,7 @@ fn parse_walkway(edit input: Tokens, edit pontoon: Pontoon, finger: Finger?) {
 }
 
 fn parse_pedestal(edit input: Tokens, edit pontoon: Pontoon, finger: Finger?) {
+  claim if succeeds { input.words().size < (old input).words().size }
   claim if succeeds {
     took_item("pedestal", finger, old input, old pontoon, input, pontoon)
   }
@@ -125,15 +134,28 @@ fn parse_pedestal(edit input: Tokens, edit pontoon: Pontoon, finger: Finger?) {
   spec start = Progress { pontoon, words: input.words(), open }
   while next_in(edit input, block) is some(token) {
     invariant loses_nothing(start, Progress { pontoon, words: input.words(), open })
+    decreases input.words().size
 
     if token.text != "socket" { fail block.refuse(token) }
+    spec words = ["socket".bytes] + input.words()
+    spec earlier = pontoon
     socket_name = values.name(input.next(), :socket)
     amperage = values.amperage(input.next())
-    pontoon.sockets.push(Socket { name: socket_name, amperage, pedestal })
+    socket = Socket { name: socket_name, amperage, pedestal }
+
+    // Without these steps, the invariant takes a long search.
+    prove grammar.first_item(words)
+      == Item { thing: grammar.socket_thing(socket), rest: input.words() }
+    pontoon.sockets.push(socket)
+    prove loses_nothing(
+      Progress { pontoon: earlier, words, open },
+      Progress { pontoon, words: input.words(), open },
+    )
   }
 }
 
 fn parse_berth(edit input: Tokens, finger: Finger?) -> Berth {
+  claim if succeeds { input.words().size < (old input).words().size }
   claim if succeeds {
     result.place.finger == finger
       and grammar.first_item(["berth".bytes] + (old input).words())
@@ -146,6 +168,7 @@ fn parse_berth(edit input: Tokens, finger: Finger?) -> Berth {
   accepts: List<marina.Amperage> = [values.amperage(value_of(edit input, "accepts"))]
   var berth = Berth { name, place: Place { finger, position }, cable, accepts, position_written_at }
   while input.eat(",") {
+    decreases input.words().size
     invariant grammar.first_item(["berth".bytes] + (old input).words())
       == grammar.with_amperages(grammar.berth_thing(berth), input.words())
 

@@ -43,13 +43,17 @@ pub fn run(marina_layout: Layout, write: fn([u8]) fails io.Error) -> Bool {
       and failed_count == marina_layout.pontoons.sum(pontoon => failing_count(pontoon))
   }
 
-  var failed_count = 0, users = Users()
+  var berth_count = 0, failed_count = 0, users = Users()
   for at, pontoon in marina_layout.pontoons {
+    invariant 0 <= failed_count <= berth_count
+    invariant berth_count == marina_layout.pontoons[..at].sum(done => done.berths.size)
     invariant failed_count == marina_layout.pontoons[..at].sum(done => failing_count(done))
     invariant every socket: Text {
       listed(users, socket) == berths_using(socket, marina_layout.pontoons[..at])
     }
 
+    berth_count =
+      berth_count.checked_add(pontoon.berths.size) else panic("2^63 berths can't fit in memory")
     failed_count += survey_pontoon(pontoon, edit users, write)
   }
 
@@ -57,7 +61,6 @@ pub fn run(marina_layout: Layout, write: fn([u8]) fails io.Error) -> Bool {
     if berths.size > 1 { write(report.sharing_warning(socket, berths)) }
   }
 
-  berth_count = marina_layout.pontoons.sum(pontoon => pontoon.berths.size)
   write(report.summary(berth_count, failed_count))
   failed_count == 0
 }

@@ -8,6 +8,8 @@ pub type Tokens { cursor: Cursor }
   claim is_at_token(@cursor.rest)
 
 type Cursor { rest: Str, line: Int = 1, column: Int = 1 }
+  // So the column can't overflow.
+  claim 1 <= @column and @column + @rest.size <= 1 << 57
 
 const punctuation = ascii_set("\{},")
 const line_ends = ascii_set("\r\n")
@@ -77,6 +79,8 @@ fn Cursor.skip_blanks(edit self) {
 }
 
 fn Cursor.advance(edit self, byte_count: Size) {
+  proved require @rest.is_boundary(byte_count)
+
   @column += @rest[..byte_count].char_count()
   @rest = @rest[byte_count..]
 }
