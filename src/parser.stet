@@ -21,7 +21,6 @@ pub fn parse(text: Str) -> List<Pontoon> {
   spec file = input.words()
   while pontoons.is_empty() or not input.peek().text.is_empty() {
     decreases input.words().size
-    invariant if pontoons.is_empty() { input.words() == file } else { file.size > 0 }
     invariant is_well_formed(file, []) == is_well_formed(input.words(), [])
     invariant every kind: Kind {
       written(kind, file, [])

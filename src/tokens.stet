@@ -63,8 +63,6 @@ fn Cursor.skip_blanks(edit self) {
   claim is_at_token(@rest) and words_in(@rest) == words_in(old @rest)
 
   while @rest.get(0) is some(byte) {
-    invariant words_in(@rest) == words_in(old @rest)
-
     match byte {
       ' ' | '\t' => @advance(1)
       '#' => @advance(@rest.find_in(line_ends) else @rest.size)
