@@ -57,6 +57,11 @@ test "names that differ only in case, or in how an accent was typed, are the sam
     == ["2:9: the name {again} is already used at line 1, column 9"]
 }
 
+test "only the first mistake in the grammar is reported, whatever else is wrong" {
+  expect problems_in([`pontoon A length 1m { pedestal A at 2m {} }`, "}", "?"])
+    == ["2:1: this `}` has nothing to close"]
+}
+
 expect problems_in(["}"]) == ["1:1: this `}` has nothing to close"]
 
 test "a generated file gets just the problems that were put in it, each in its place" (_run: Int) {

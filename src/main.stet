@@ -20,7 +20,10 @@ fn main() -> u8 {
   // All of the file is checked, and the exit code is that check's.
   claim after io.Reader.read_all(_) returned contents { check(_, contents.utf8_lossy()) called }
   claim every check(_, _) returned code { result == code }
-  claim if io.Reader.read_all failed _ { result == 2 }
+  claim if io.reader_or_stdin failed _ or io.Reader.read_all failed _ { result == 2 }
+
+  // `--help` is the only other way to exit with 0.
+  claim if result == 0 { check returned 0 or cli.read failed _ }
 
   options = cli.read<Options>("pontoon") catch e { return cli.report(e) }
   contents = io.reader_or_stdin(options.file.path()).read_all() catch e {

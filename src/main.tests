@@ -101,6 +101,23 @@ test "a byte that isn't UTF-8 is refused, unless it's in a comment" with scenari
   })
 }
 
+test "a cut-off character in a comment doesn't hide the next line" with scenarios {
+  first_byte: List<u8> = [each(0xc3, 0xe5, 0xf0)]
+  berth = "\nberth B at 0m cable 1m accepts 16A\n}"
+  with_tool(() => {
+    ran = run_command("-", input: concat([`pontoon A length 1m { # `, first_byte, berth]))
+    expect ran.exit_code == 1 and ran.stdout.ends_with("FAIL: 1 berth checked, 1 failed\n")
+  })
+}
+
+test "a line break in a file's name doesn't split its messages" with scenarios {
+  with_tool(() => {
+    scenarios.write_file("a\nb", "}")
+    stderr = "a\u{fffd}b:1:1: this `}` has nothing to close\n"
+    expect run_command("'a\nb'") == CommandResult { exit_code: 2, stderr }
+  })
+}
+
 test "a file has to be named, and has to be there" with scenarios {
   with_tool(() => {
     expect run_command("").exit_code == 2

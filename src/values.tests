@@ -46,7 +46,20 @@ test "a name can be in any script" {
 }
 
 test "a keyword or punctuation isn't a name" {
-  text = each("at", "accepts", "socket", "\{", "}", ",")
+  text = each(
+    "at",
+    "length",
+    "cable",
+    "accepts",
+    "pontoon",
+    "finger",
+    "pedestal",
+    "berth",
+    "socket",
+    "\{",
+    "}",
+    ",",
+  )
   expect name(token(text), :berth) fails problem("expected the berth's name, found `{text}`")
   expect name(token(""), :finger) fails problem(
     "expected the finger's name, found the end of the file"
