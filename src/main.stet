@@ -18,6 +18,7 @@ Options is cli.Cli { file as "FILE" }
 
 fn main() -> u8 {
   // All of the file is checked, and the exit code is that check's.
+  claim cli.read failed _ or io.reader_or_stdin failed _ or io.Reader.read_all called
   claim after io.Reader.read_all(_) returned contents { check(_, contents.utf8_lossy()) called }
   claim every check(_, _) returned code { result == code }
   claim if io.reader_or_stdin failed _ or io.Reader.read_all failed _ { result == 2 }
