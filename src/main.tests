@@ -148,3 +148,11 @@ test "a generated file gets the model's report, or its problems, and their exit 
 
   with_tool(() => { expect run_command("-", input: written.text) == expected })
 }
+
+test "a pasted space that can't be seen is shown in the message that refuses it" with scenarios {
+  with_tool(() => {
+    stderr = "-:1:11: expected `length`, found `length<U+200B>`\n"
+    expect run_command("-", input: "pontoon A length\u{200b} 1m \{}")
+      == CommandResult { exit_code: 2, stderr }
+  })
+}
