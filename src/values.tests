@@ -72,3 +72,22 @@ test "a name has nothing invisible, and a message has nothing that a terminal wo
     "expected a name made of letters, digits and - _ . /, found `A\u{fffd}c`"
   )
 }
+
+// Each of these shows as nothing, as a plain space, or as whatever a terminal makes of it.
+fn cant_be_seen(c: Char) -> Bool {
+  c.is_space() or c.is_unsafe_to_print() or unicode.is_default_ignorable(c)
+}
+
+test "a message has the number of each character that can't be seen" {
+  for number in 0..=0x10ffff {
+    c = Char.of(u32(number)) else continue
+    if not cant_be_seen(c) { continue }
+    expect unexpected(token("a{c}t"), "`at`")
+      == problem("expected `at`, found `a<U+{number.hex(4).upper_ascii()}>t`")
+  }
+}
+
+test "a message has other characters as they were written" {
+  text = each("Kåre;", "Ka\u{30a}re", "桟橋", "घाट", "½", "“A”", "⚓")
+  expect unexpected(token(text), "`at`") == problem("expected `at`, found `{text}`")
+}
