@@ -31,6 +31,7 @@
   every repeated name and every position beyond an end is reported.
 - Names that differ only in how an accent was typed are the same, and invisible characters aren't
   allowed in one.
+- A message shows a character of the file that can't be seen by its number, as in `<U+00A0>`.
 - An empty file is malformed. A file whose pontoons have no berths passes, with "0 berths checked".
 - Lines end with LF, CR LF or CR. A column is one character, even a tab.
 - A length or a position above 10^15 metres is refused, as is an amperage that doesn't fit in 63

@@ -1,5 +1,4 @@
 // Reads the names, lengths and amperages in a layout file.
-import printf
 import unicode
 import ./marina { Amperage, Kind, Length, Metres, Name, Problem }
 import ./tokens { Token }
@@ -8,9 +7,23 @@ import ./tokens { Token }
 const keywords: List<Text> = ["at", "length", "cable", "accepts"]
 
 pub fn unexpected(token: Token, expected: Str) -> Problem {
-  found = if token.text.is_empty() { "the end of the file" } else { "`{token.text}`" }
-  message = "expected {expected}, found {printf.replace_control_chars(found)}"
-  Problem { location: token.location, message }
+  found = if token.text.is_empty() { "the end of the file" } else { "`{visible(token.text)}`" }
+  Problem { location: token.location, message: "expected {expected}, found {found}" }
+}
+
+// Writes each character that can't be seen, or that a terminal would act on, as in <U+00A0>.
+fn visible(word: Str) -> Text {
+  var shown = ""
+  for c in word.chars {
+    is_blank_or_control = unicode.category(c).label.get(0) is some('Z' | 'C')
+    if is_blank_or_control or unicode.is_default_ignorable(c) {
+      shown.add("<U+{Int(c).hex(4).upper_ascii()}>")
+    } else {
+      shown.push_char(c)
+    }
+  }
+
+  shown
 }
 
 pub fn name(token: Token, kind: Kind) -> Name {

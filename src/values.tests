@@ -69,7 +69,7 @@ test "a keyword or punctuation isn't a name" {
 test "a name has nothing invisible, and a message has nothing that a terminal would act on" {
   expect name(token(each("A\u{200b}", "A\u{3164}", "A\u{a0}1", "A;")), :berth) fails Problem { .. }
   expect name(token("A\u{1b}c"), :berth) fails problem(
-    "expected a name made of letters, digits and - _ . /, found `A\u{fffd}c`"
+    "expected a name made of letters, digits and - _ . /, found `A<U+001B>c`"
   )
 }
 
