@@ -156,3 +156,12 @@ test "a pasted space that can't be seen is shown in the message that refuses it"
       == CommandResult { exit_code: 2, stderr }
   })
 }
+
+test "a berth that an editor shows below a comment isn't passed unchecked" with scenarios {
+  input = "pontoon A length 1m \{ # east\u{2028} berth B at 0m cable 1m accepts 16A\n}"
+  expected = "`finger`, `pedestal`, `berth` or the `}` of pontoon A"
+  with_tool(() => {
+    expect run_command("-", input: input)
+      == CommandResult { exit_code: 2, stderr: "-:1:29: expected {expected}, found `<U+2028>`\n" }
+  })
+}
