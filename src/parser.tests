@@ -138,6 +138,17 @@ test "a stray word is blamed, wherever it's put" (_run: Int) {
   expect blamed_in(text) == Location { ..token.location, column: token.location.column + 1 }
 }
 
+test "a line break that only some editors show is blamed, even in a comment" (_run: Int) {
+  written = samples.draw()
+  token = sim.one_of(written.tokens)
+  lead = sim.one_of([" ", "#", "# £5 – Å "])
+  expected = Location { ..token.location, column: token.location.column + lead.char_count() }
+  for line_break in "\u{b}\u{c}\u{85}\u{2028}\u{2029}".chars {
+    text = "{written.text[..token.offset]}{lead}{line_break}{written.text[token.offset..]}"
+    expect blamed_in(text) == expected
+  }
+}
+
 test "a file with any token left out or doubled is refused" (_run: Int) {
   written = samples.draw()
   token = sim.one_of(written.tokens)

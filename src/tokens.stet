@@ -95,12 +95,22 @@ spec fn words_in(text: [u8]) -> [[u8]] {
 
   first = text.first() else return []
   if is_blank(first) { return words_in(text[1..]) }
-  if first == '#' {
-    return words_in(text[text.find_where(byte => byte is '\r' | '\n') else text.size..])
-  }
+  if first == '#' { return words_in(from_line_break(text[1..])) }
 
   size = if is_mark(first) { 1 } else { text.find_where(byte => ends_word(byte)) else text.size }
   [text[..size]] + words_in(text[size..])
+}
+
+// The text from its first line break on. These are all of the breaks that Unicode has.
+spec fn from_line_break(text: [u8]) -> [u8] {
+  decreases text.size
+  claim result.size <= text.size
+
+  match text {
+    [] | ['\n' | 0x0b | 0x0c | '\r', ..] => text
+    [0xc2, 0x85, ..] | [0xe2, 0x80, 0xa8 | 0xa9, ..] => text  // U+0085, U+2028 and U+2029
+    else => from_line_break(text[1..])
+  }
 }
 
 spec fn is_at_token(text: [u8]) -> Bool {
