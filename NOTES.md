@@ -34,5 +34,7 @@
 - A message shows a character of the file that can't be seen by its number, as in `<U+00A0>`.
 - An empty file is malformed. A file whose pontoons have no berths passes, with "0 berths checked".
 - Lines end with LF, CR LF or CR. A column is one character, even a tab.
+- The line breaks that only some editors show (vertical tab, form feed, U+0085, U+2028 and U+2029)
+  are refused, even in a comment, since what follows one may or may not look like part of it.
 - A length or a position above 10^15 metres is refused, as is an amperage that doesn't fit in 63
   bits, so that the arithmetic is always exact.

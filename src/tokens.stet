@@ -12,8 +12,11 @@ type Cursor { rest: Str, line: Int = 1, column: Int = 1 }
   claim 1 <= @column and @column + @rest.size <= 1 << 57
 
 const punctuation = ascii_set("\{},")
-const line_ends = ascii_set("\r\n")
 const word_ends = ascii_set("\{},# \t\r\n")
+
+// A comment ends at each of these, or it could hide berths that an editor shows below it. Editors
+// only agree on the first two, so the others aren't blanks, and the parser refuses them.
+const line_breaks: List<Text> = ["\n", "\r", "\u{b}", "\u{c}", "\u{85}", "\u{2028}", "\u{2029}"]
 
 pub fn Tokens.new(text: Str) -> Tokens {
   claim result.words() == words_of_file(text)
@@ -58,14 +61,13 @@ pub fn Tokens.eat(edit self, text: Str) -> Bool {
   true
 }
 
-// A lone CR ends a line too. Otherwise a comment could hide berths that an editor shows below it.
 fn Cursor.skip_blanks(edit self) {
   claim is_at_token(@rest) and words_in(@rest) == words_in(old @rest)
 
   while @rest.get(0) is some(byte) {
     match byte {
       ' ' | '\t' => @advance(1)
-      '#' => @advance(@rest.find_in(line_ends) else @rest.size)
+      '#' => @advance(first_line_size(@rest))
       '\r' | '\n' => {
         @advance(if @rest.starts_with("\r\n") { 2 } else { 1 })
         @line += 1
@@ -74,6 +76,18 @@ fn Cursor.skip_blanks(edit self) {
       else => return
     }
   }
+}
+
+fn first_line_size(text: Str) -> Size {
+  claim text.is_boundary(result) and text.bytes[result..] == from_line_break(text)
+
+  for at in 0..text.size {
+    invariant from_line_break(text.bytes[at..]) == from_line_break(text)
+
+    if line_breaks.any(line_break => text.bytes[at..].starts_with(line_break)) { return at }
+  }
+
+  text.size
 }
 
 fn Cursor.advance(edit self, byte_count: Size) {
