@@ -72,3 +72,10 @@ test "a generated file gets just the problems that were put in it, each in its p
     expect read(written.text) fails Malformed { problems } and problems == written.problems
   }
 }
+
+test "a finger's long name isn't stored again for each of its sockets" {
+  sockets = List.filled_by(500, index => "socket S{index} 16A").join(" ")
+  finger = "finger {"F".repeat(20_000)} at 0m length 1m \{ pedestal P at 0m \{ {sockets} } }"
+  text = "pontoon A length 1m \{ {finger} }"
+  expect sim.bytes_allocated(() => { _ = read(text) }) < 100 * text.size
+}
