@@ -79,3 +79,31 @@ test "a finger's long name isn't stored again for each of its sockets" {
   text = "pontoon A length 1m \{ {finger} }"
   expect sim.bytes_allocated(() => { _ = read(text) }) < 100 * text.size
 }
+
+// The bytes that it takes to read a marina that has `count` of each thing, wherever it can be.
+fn cost_of_reading(pontoon: Str, finger: Str, pedestal: Str, count: Size) -> Int {
+  var on_pontoon = "", on_finger = "", on_pedestal = ""
+  for index in 0..count {
+    on_pontoon.add("finger F{index} at 0m length 1m \{} {pedestal_and_berth("p{index}")}")
+    on_finger.add(pedestal_and_berth("f{index}"))
+    on_pedestal.add("socket S{index} 16A\n")
+  }
+
+  on_finger.add("pedestal {pedestal} at 0m \{ {on_pedestal} }")
+  on_pontoon.add("finger {finger} at 0m length 1m \{ {on_finger} }")
+  text = "pontoon {pontoon} length 1m \{ {on_pontoon} }"
+  sim.bytes_allocated(() => { _ = read(text) })
+}
+
+fn pedestal_and_berth(id: Str) -> Text {
+  "pedestal P{id} at 0m \{ socket S{id} 16A } berth B{id} at 0m cable 1m accepts 16A\n"
+}
+
+test "a long name costs the same, however many things are on what it names" {
+  long = "N".repeat(10_000)
+  (pontoon, finger, pedestal) =
+    each((long[..], "F", "P"), ("A", long[..], "P"), ("A", "F", long[..]))
+  alone = cost_of_reading(pontoon, finger, pedestal, 0) - cost_of_reading("A", "F", "P", 0)
+  crowded = cost_of_reading(pontoon, finger, pedestal, 50) - cost_of_reading("A", "F", "P", 50)
+  expect crowded == alone
+}
