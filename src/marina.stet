@@ -17,7 +17,8 @@ pub Location is Ordered
 // A reason why a file is malformed.
 pub data Problem { location: Location, message: Text }
 
-pub data Name { text: Text, location: Location }
+// The text is shared, since each thing has a copy of the pedestal or the finger that it's on.
+pub data Name { text: Frozen<Text>, location: Location }
 
 pub table Kind | belongs_in: Str {
   pontoon      | "outside all braces"

@@ -21,11 +21,11 @@ fn refusal(text: Str) -> Text {
 
 test "each thing is put on the walkway whose braces it's in" {
   pontoons = parse(sample)
-  expect pontoons.map(pontoon => (pontoon.name.text, pontoon.length)) == [("A", 60), ("Z", 9)]
+  expect pontoons.map(pontoon => (pontoon.name.text.value, pontoon.length)) == [("A", 60), ("Z", 9)]
 
   pontoon = pontoons[0]
   finger = pontoon.fingers[0]
-  expect finger.name == Name { text: "F", location: Location { line: 3, column: 10 } }
+  expect finger.name == Name { text: Frozen.of("F"), location: Location { line: 3, column: 10 } }
   expect finger.junction == 20 and finger.length == 12
   expect pontoon.berths.map(berth => berth.place) == [
     Place { finger: none, position: 2 },

@@ -2,7 +2,7 @@ import ./marina { Amperage, Length, Location, Name, Pedestal, Place }
 
 const here = Location { line: 1, column: 1 }
 
-fn named(text: Str) -> Name { Name { text, location: here } }
+fn named(text: Str) -> Name { Name { text: Frozen.of(text), location: here } }
 
 fn on_pontoon(position: Length) -> Place { Place { finger: none, position } }
 

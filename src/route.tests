@@ -6,7 +6,7 @@ fn finger(name: Str, junction: Length) -> Finger {
   Finger {
     junction,
     length: 12,
-    name: Name { text: name, location: here },
+    name: Name { text: Frozen.of(name), location: here },
     position_written_at: here,
   }
 }

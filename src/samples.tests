@@ -173,7 +173,7 @@ fn Writer.repeated_name(edit self, first: FirstUse) -> Name {
 fn Writer.spelled(edit self, stem: Int, number: Int) -> Name {
   text = "{sim.one_of(stems[stem])}{number}"
   location = @token(text)
-  Name { text, location }
+  Name { text: Frozen.of(text), location }
 }
 
 fn Writer.position(edit self, name: Name, pontoon: Pontoon, finger: Finger?) -> (Length, Location) {

@@ -28,7 +28,7 @@ fn visible(word: Str) -> Text {
 
 pub fn name(token: Token, kind: Kind) -> Name {
   claim if succeeds {
-    result == Name { text: token.text, location: token.location }
+    result.text.value == token.text and result.location == token.location
   }
 
   claim if token.text.is_empty() { fails }
@@ -42,7 +42,7 @@ pub fn name(token: Token, kind: Kind) -> Name {
     fail unexpected(token, "a name made of letters, digits and - _ . /")
   }
 
-  Name { text: word, location: token.location }
+  Name { text: Frozen.of(word), location: token.location }
 }
 
 // An invisible character would let two names look the same.

@@ -42,7 +42,7 @@ test "an amperage is a whole number above zero and its unit" {
 
 test "a name can be in any script" {
   text = each("7", "A-1/north_2.b", "Kåre", "Ka\u{30a}re", "桟橋1", "घाट")
-  expect name(token(text), :berth) == Name { text, location: here }
+  expect name(token(text), :berth) == Name { text: Frozen.of(text), location: here }
 }
 
 test "a keyword or punctuation isn't a name" {
