@@ -23,8 +23,17 @@ fn main() -> u8 {
   claim every check(_, _) returned code { result == code }
   claim if io.reader_or_stdin failed _ or io.Reader.read_all failed _ { result == 2 }
 
+  // It's the file that the command line names.
+  claim before io.reader_or_stdin(path) {
+    any cli.read<Options> returned given { path == given.file.path() }
+  }
+
   // `--help` is the only other way to exit with 0.
   claim if result == 0 { check returned 0 or cli.read failed _ }
+
+  // A wrong command line gets the library's message and exit code.
+  claim after cli.read failed refusal { cli.report(refusal) called }
+  claim every cli.report(_) returned code { result == code }
 
   options = cli.read<Options>("pontoon") catch e { return cli.report(e) }
   contents = io.reader_or_stdin(options.file.path()).read_all() catch e {
