@@ -6,6 +6,15 @@ import ./route
 pub fn berth_entry(pontoon: Pontoon, berth: Berth, verdict: Verdict) -> Text {
   claim result.starts_with(if verdict is :powered(_) { "PASS" } else { "FAIL" })
 
+  // No socket of the verdict is left out.
+  claim match verdict {
+    :powered(socket) => socket_entry("socket", pontoon, berth, socket) called
+    :ambiguous(candidates) => every socket in candidates {
+      socket_entry("candidate", pontoon, berth, socket) called
+    }
+    :unpowered(misses) => miss_entries(pontoon, berth, misses) called
+  }
+
   (mark, finding, details) = match verdict {
     :powered(socket) =>
       ("PASS", "one suitable socket is in reach", socket_entry("socket", pontoon, berth, socket))
@@ -26,6 +35,14 @@ pub fn berth_entry(pontoon: Pontoon, berth: Berth, verdict: Verdict) -> Text {
 }
 
 fn miss_entries(pontoon: Pontoon, berth: Berth, misses: Misses) -> Text {
+  claim if misses.nearest is some(socket) {
+    socket_entry("nearest miss", pontoon, berth, socket) called
+  }
+
+  claim if misses.nearest is not none and misses.nearest_suitable is some(socket) {
+    socket_entry(_, pontoon, berth, socket) called
+  }
+
   searched = "on pontoon {pontoon.name.text} or its fingers"
   nearest = misses.nearest else return "  there is no socket {searched}\n"
   entry = socket_entry("nearest miss", pontoon, berth, nearest)
@@ -38,6 +55,10 @@ fn miss_entries(pontoon: Pontoon, berth: Berth, misses: Misses) -> Text {
 
 // A line about the socket, and then one for each leg of the cable run from the berth.
 fn socket_entry(role: Str, pontoon: Pontoon, berth: Berth, socket: Socket) -> Text {
+  // The only run that it has to show is the one from this berth to this socket.
+  claim route.legs called
+  claim before route.legs(from, to) { from == berth.place and to == socket.pedestal.place }
+
   needed = power.cable_needed(berth, socket)
   margin = if power.is_in_reach(berth, socket) {
     "{in_metres(berth.cable - needed)} to spare"
