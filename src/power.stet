@@ -77,11 +77,13 @@ spec fn is_nearest(found: Socket?, berth: Berth, sockets: [Socket]) -> Bool {
   }
 }
 
-// Of the sockets that are as near as the nearest miss, it's the first suitable one, if there is
-// one.
 spec fn breaks_ties(misses: Misses, berth: Berth, sockets: [Socket]) -> Bool {
-  nearest = misses.nearest else return true
-  tied = sockets.filter(socket => cable_needed(berth, socket) == cable_needed(berth, nearest))
-  misses.nearest
-    == (tied.first_where(socket => berth.accepts.has(socket.amperage)) else tied.first())
+  wins_tie(misses.nearest, berth, sockets) and wins_tie(misses.nearest_suitable, berth, sockets)
+}
+
+// Of the sockets that are as near as this miss, it's the first suitable one, if there is one.
+spec fn wins_tie(found: Socket?, berth: Berth, sockets: [Socket]) -> Bool {
+  miss = found else return true
+  tied = sockets.filter(socket => cable_needed(berth, socket) == cable_needed(berth, miss))
+  found == (tied.first_where(socket => berth.accepts.has(socket.amperage)) else tied.first())
 }
