@@ -9,6 +9,14 @@
   If its amperage is wrong, the nearest socket of a suitable amperage is shown as well.
 - **How widely must a name be unique?** Across the whole file and every kind of thing, sockets
   included, so that a name on an order for electrical work means one thing.
+- **Are names that only look alike repeats?** They aren't: Latin `A` and Cyrillic `А` are two names,
+  and so are the Turkish `IŞIK` and `Işık`. A stricter rule could refuse real names.
+- **Should a file with no berths pass?** It does, with "0 berths checked", since no berth fails. It
+  could be refused as unfinished.
+- **Is there a largest pontoon, or a longest name?** The spec gives neither, so there's no limit.
+  Time grows with a pontoon's berths times its sockets. A berth's entry and a file's problems are
+  held whole before they're printed, and repeat walkways' names, so a name of 50,000 letters can
+  take hundreds of MB. A limit on names would end that.
 
 ## Rules that must always hold
 1. A berth passes when exactly one socket of an amperage that it accepts is within its cable's
@@ -29,10 +37,10 @@
 - Berths, candidates and problems are listed in the order of the file.
 - Reading stops at the first mistake in the grammar, and only that is reported. If there's none,
   every repeated name and every position beyond an end is reported.
-- Names that differ only in how an accent was typed are the same, and invisible characters aren't
-  allowed in one.
+- Names that differ only in how an accent was typed are the same, and the invisible characters
+  that Unicode lists as ignorable aren't allowed in one.
 - A message shows a character of the file that can't be seen by its number, as in `<U+00A0>`.
-- An empty file is malformed. A file whose pontoons have no berths passes, with "0 berths checked".
+- An empty file is malformed.
 - Lines end with LF, CR LF or CR. A column is one character, even a tab.
 - The line breaks that only some editors show (vertical tab, form feed, U+0085, U+2028 and U+2029)
   are refused, even in a comment, since what follows one may or may not look like part of it.

@@ -37,7 +37,7 @@ pub fn run(marina_layout: Layout, write: fn([u8]) fails io.Error) -> Bool {
     }
   }
 
-  // The last line has the true counts.
+  // The summary is made from the true counts.
   claim if succeeds { report.summary called }
   claim before report.summary(berth_count, failed_count) {
     berth_count == marina_layout.pontoons.sum(pontoon => pontoon.berths.size)
