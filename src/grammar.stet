@@ -4,7 +4,7 @@ import ./marina { Berth, Finger, Kind, Pedestal, Pontoon, Socket }
 import ./values { amperes_in, millimetres_in }
 
 // `numbers` has its lengths in millimetres and its amperages, in the order that they're written.
-pub spec data Thing { kind: Kind, name: [u8], numbers: [Int] }
+pub spec data Thing { kind: Kind, name: [u8], numbers: [Int], reserved_for: [u8]? = none }
 
 // The words follow the grammar, and the pontoons have just the things that the words describe, in
 // the same order and each inside the same others.
@@ -29,6 +29,10 @@ pub spec fn first_item(words: [[u8]]) -> Item? {
       item(:finger, name, [try millimetres_in(at), try millimetres_in(length)], words[7..])
     ["pedestal", name, "at", at, "\{", ..] =>
       item(:pedestal, name, [try millimetres_in(at)], words[5..])
+    ["socket", name, amps, "for", berth, ..] => {
+      thing = Thing { kind: :socket, name, numbers: [try amperes_in(amps)], reserved_for: berth }
+      Item { thing, rest: words[5..] }
+    }
     ["socket", name, amps, ..] => item(:socket, name, [try amperes_in(amps)], words[3..])
     ["berth", name, "at", at, "cable", cable, "accepts", amps, ..] => {
       numbers = [try millimetres_in(at), try millimetres_in(cable), try amperes_in(amps)]
@@ -123,7 +127,9 @@ pub spec fn pedestal_path(pontoon: Thing, pedestal: Pedestal) -> [Thing] {
 }
 
 pub spec fn socket_thing(socket: Socket) -> Thing {
-  Thing { kind: :socket, name: socket.name.text, numbers: [socket.amperage] }
+  thing = Thing { kind: :socket, name: socket.name.text, numbers: [socket.amperage] }
+  berth = socket.reserved_for else return thing
+  Thing { ..thing, reserved_for: berth.text.bytes }
 }
 
 pub spec fn berth_thing(berth: Berth) -> Thing {

@@ -40,7 +40,8 @@ pub type Amperage = Int where it >= 1
 
 pub data Pedestal { name: Name, place: Place, position_written_at: Location }
 
-pub data Socket { name: Name, amperage: Amperage, pedestal: Pedestal }
+// `reserved_for` is the name after `for`.
+pub data Socket { name: Name, amperage: Amperage, pedestal: Pedestal, reserved_for: Name? = none }
 
 pub data Berth {
   name: Name,

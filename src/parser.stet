@@ -138,9 +138,7 @@ fn parse_pedestal(edit input: Tokens, edit pontoon: Pontoon, finger: Finger?) {
     if token.text != "socket" { fail block.refuse(token) }
     spec words = ["socket".bytes] + input.words()
     spec earlier = pontoon
-    socket_name = values.name(input.next(), :socket)
-    amperage = values.amperage(input.next())
-    socket = Socket { name: socket_name, amperage, pedestal }
+    socket = parse_socket(edit input, pedestal)
 
     // Without these steps, the invariant takes a long search.
     prove grammar.first_item(words)
@@ -151,6 +149,20 @@ fn parse_pedestal(edit input: Tokens, edit pontoon: Pontoon, finger: Finger?) {
       Progress { pontoon, words: input.words(), open },
     )
   }
+}
+
+fn parse_socket(edit input: Tokens, pedestal: Pedestal) -> Socket {
+  claim if succeeds { input.words().size < (old input).words().size }
+  claim if succeeds {
+    result.pedestal == pedestal
+      and grammar.first_item(["socket".bytes] + (old input).words())
+        == Item { thing: grammar.socket_thing(result), rest: input.words() }
+  }
+
+  name = values.name(input.next(), :socket)
+  amperage = values.amperage(input.next())
+  reserved_for: Name? = if input.eat("for") { values.name(input.next(), :berth) } else { none }
+  Socket { name, amperage, pedestal, reserved_for }
 }
 
 fn parse_berth(edit input: Tokens, finger: Finger?) -> Berth {

@@ -38,6 +38,28 @@ test "each thing is put on the walkway whose braces it's in" {
   expect pontoon.sockets.all(socket => socket.pedestal == pontoon.pedestals[0])
 }
 
+test "a socket may end with a berth's name, and `for` is still a name" {
+  sockets = "socket S 16A for b1 socket for 16A socket T 32A for for socket U 16A"
+  pontoon = parse("pontoon A length 9m \{ pedestal P at 0m \{\n{sockets} } }")[0]
+  expect pontoon.sockets.map(socket => socket.name.text.value) == ["S", "for", "T", "U"]
+  expect pontoon.sockets.map(socket => socket.reserved_for) == [
+    Name { text: Frozen.of("b1"), location: Location { line: 2, column: 18 } },
+    none,
+    Name { text: Frozen.of("for"), location: Location { line: 2, column: 53 } },
+    none,
+  ]
+}
+
+test "`for` takes just one name" {
+  start = "pontoon A length 9m \{ pedestal P at 0m \{\nsocket S 16A for"
+  expect refusal(start) == "2:17: expected the berth's name, found the end of the file"
+  expect refusal("{start} }") == "2:18: expected the berth's name, found `}`"
+  expect refusal("{start} socket T 16A") == "2:18: expected the berth's name, found `socket`"
+  expect refusal("{start} B, C") == "2:19: expected `socket` or the `}` of pedestal P, found `,`"
+  expect refusal("{start} B for C")
+    == "2:20: expected `socket` or the `}` of pedestal P, found `for`"
+}
+
 test "a brace without its partner is pointed out" {
   expect refusal(`pontoon A length 9m {`) == "1:21: the `\{` of pontoon A is never closed"
   expect refusal(`pontoon A length 9m {}}`) == "1:23: this `}` has nothing to close"
