@@ -1,7 +1,9 @@
-// A layout that's fit to be judged: its names are unique, and everything is on its walkway.
+// A layout that's fit to be judged: its names are unique, everything is on its walkway, and each
+// reservation is a berth's only one, and is spelled as that berth's name is.
 import unicode
 import ./marina { Berth, Location, Name, Place, Pontoon, Problem, Socket, in_metres }
 import ./parser
+import ./reservations
 import ./route
 
 pub type Layout { pub readonly pontoons: List<Pontoon> }
@@ -14,11 +16,15 @@ pub type Malformed { pub readonly problems: List<Problem> }
 
 pub fn read(text: Str) -> Layout {
   claim terminates
-  claim succeeds == (parser.parse(text) returns parsed and is_sound(parsed))
-  claim if succeeds { result.pontoons == parser.parse(text) }
+  claim succeeds == (parser.parse(text) returns parsed and is_sound(respelled(parsed)))
+  claim if succeeds { result.pontoons == respelled(parser.parse(text)) }
 
   pontoons = parser.parse(text) catch problem { fail Malformed { problems: [problem] } }
-  Layout.new(pontoons)
+  Layout.new(respelled(pontoons))
+}
+
+fn respelled(pontoons: [Pontoon]) -> List<Pontoon> {
+  pontoons.map(pontoon => reservations.respelled(pontoon))
 }
 
 fn Layout.new(take pontoons: List<Pontoon>) -> Layout {
@@ -27,7 +33,9 @@ fn Layout.new(take pontoons: List<Pontoon>) -> Layout {
   claim succeeds == is_sound(old pontoons)
   claim if succeeds { result.pontoons == old pontoons }
 
-  problems = repeated_names(all_names(pontoons)) + pontoons.flat_map(pontoon => overruns(pontoon))
+  problems = repeated_names(all_names(pontoons))
+    + pontoons.flat_map(pontoon => overruns(pontoon))
+    + reservations.problems(pontoons)
   if problems.is_empty() { return Layout { pontoons } }
   fail Malformed { problems: problems.sorted_by(problem => problem.location) }
 }
@@ -98,8 +106,9 @@ fn overrun(pontoon: Pontoon, place: Place, name: Name, location: Location) -> Pr
 }
 
 spec fn is_sound(pontoons: [Pontoon]) -> Bool {
-  are_unique(pontoons.flat_map(pontoon => names_on(pontoon)))
-    and every pontoon in pontoons { holds_everything(pontoon) }
+  are_unique(pontoons.flat_map(pontoon => names_on(pontoon))) and every pontoon in pontoons {
+    holds_everything(pontoon) and reservations.are_sound(pontoon)
+  }
 }
 
 spec fn names_on(pontoon: Pontoon) -> [Name] {

@@ -57,6 +57,59 @@ test "names that differ only in case, or in how an accent was typed, are the sam
     == ["2:9: the name {again} is already used at line 1, column 9"]
 }
 
+test "a reservation finds its berth, earlier or later, and takes its spelling" {
+  text = """
+    pontoon A length 9m \{
+      berth Kåre at 0m cable 1m accepts 16A
+      pedestal P at 0m \{ socket S 16A for b1 socket T 16A socket U 16A for KA\u{30a}RE }
+      finger F at 0m length 1m \{ berth B1 at 0m cable 1m accepts 16A }
+    }
+    """
+  sockets = read(text).pontoons[0].sockets
+  expect sockets.filter_map(socket => socket.reserved_for?.text.value) == ["B1", "Kåre"]
+}
+
+test "a reservation that names no berth of its pontoon is told what it does name" {
+  (name, message) = each(
+    ("x", "there is no berth x on pontoon A or its fingers"),
+    ("a", "A is a pontoon, not a berth"),
+    ("f", "F is a finger, not a berth"),
+    ("p", "P is a pedestal, not a berth"),
+    ("s", "S is a socket, not a berth"),
+    ("b", "berth B is on pontoon Z, but this socket is on pontoon A"),
+  )
+  expect problems_in([
+    `pontoon A length 9m { pedestal P at 0m {`,
+    "socket S 16A for {name}",
+    "socket T 16A for {name} } }",
+    `pontoon Z length 9m { finger F at 0m length 1m { berth B at 0m cable 1m accepts 16A } }`,
+  ]) == ["2:18: {message}", "3:18: {message}"]
+}
+
+test "a berth's later reservations are reported, in order with the other problems" {
+  expect problems_in([
+    `pontoon A length 9m { pedestal P at 0m {`,
+    `socket S 16A for b`,
+    `socket s 32A for B }`,
+    `pedestal Q at 10m { socket T 16A for b }`,
+    `berth B at 11m cable 1m accepts 16A }`,
+  ])
+    == [
+      "3:8: the name s is already used at line 2, column 8",
+      "3:18: socket S is already reserved for berth B",
+      "4:15: Q is at 10m, beyond the end of pontoon A, which is 9m long",
+      "4:38: socket S is already reserved for berth B",
+      "5:12: B is at 11m, beyond the end of pontoon A, which is 9m long",
+    ]
+}
+
+test "a berth whose name is a repeat can still have a reservation" {
+  expect problems_in([
+    `pontoon A length 9m { pedestal X at 0m { socket S 16A for x }`,
+    `berth X at 0m cable 1m accepts 16A }`,
+  ]) == ["2:7: the name X is already used at line 1, column 32"]
+}
+
 test "only the first mistake in the grammar is reported, whatever else is wrong" {
   expect problems_in([`pontoon A length 1m { pedestal A at 2m {} }`, "}", "?"])
     == ["2:1: this `}` has nothing to close"]

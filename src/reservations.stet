@@ -1,0 +1,128 @@
+// Matches the name after each `for` with its berth.
+import unicode
+import ./marina { Berth, Kind, Name, Pontoon, Problem, Socket }
+
+// Spells each reservation as its berth's declaration does, so that later steps can compare names
+// as they are. One that names no berth of this pontoon stays as it was written.
+pub fn respelled(pontoon: Pontoon) -> Pontoon {
+  claim result == Pontoon { ..pontoon, sockets: result.sockets }
+  claim result.sockets.size == pontoon.sockets.size and every at, socket in pontoon.sockets {
+    is_respelling(result.sockets[at], socket, pontoon.berths)
+  }
+
+  if pontoon.sockets.all(socket => socket.reserved_for is none) { return pontoon }
+
+  spellings = spellings_of(pontoon.berths)
+  sockets = pontoon.sockets.map(socket => {
+    written = socket.reserved_for else return socket
+    text = spellings.get(unicode.name_key(written.text)) else return socket
+    Socket { ..socket, reserved_for: Name { ..written, text } }
+  })
+
+  Pontoon { ..pontoon, sockets }
+}
+
+// The berths' names, by their keys.
+fn spellings_of(berths: [Berth]) -> Map<Text, Frozen<Text>> {
+  var spellings = Map<Text, Frozen<Text>>()
+  for berth in berths {
+    key = unicode.name_key(berth.name.text)
+    if not spellings.has(key) { spellings[key] = berth.name.text }
+  }
+
+  spellings
+}
+
+// The pontoons have been respelled.
+pub fn problems(pontoons: [Pontoon]) -> List<Problem> {
+  claim result.is_empty() == every pontoon in pontoons { are_sound(pontoon) }
+
+  if pontoons.all(pontoon => pontoon.sockets.all(socket => socket.reserved_for is none)) {
+    return []
+  }
+
+  things = things_by_key(pontoons)
+  pontoons.flat_map(pontoon => problems_on(pontoon, things))
+}
+
+fn problems_on(pontoon: Pontoon, things: Map<Text, Thing>) -> List<Problem> {
+  claim result.is_empty() == are_sound(pontoon)
+
+  berths = Set.of(pontoon.berths.map(berth => berth.name.text.value))
+  var first_sockets = Map<Text, Name>(), found = List<Problem>()
+  for socket in pontoon.sockets {
+    berth = socket.reserved_for else continue
+    if not berths.has(berth.text) {
+      found.push(Problem { location: berth.location, message: no_berth(berth, pontoon, things) })
+    } else if first_sockets.get(berth.text) is some(first) {
+      message = "socket {first.text} is already reserved for berth {berth.text}"
+      found.push(Problem { location: berth.location, message })
+    } else {
+      first_sockets[berth.text.value] = socket.name
+    }
+  }
+
+  found
+}
+
+// Says what a name is, given that it isn't a berth of this pontoon.
+fn no_berth(name: Name, pontoon: Pontoon, things: Map<Text, Thing>) -> Text {
+  here = "pontoon {pontoon.name.text}"
+  match things.get(unicode.name_key(name.text)) {
+    none => "there is no berth {name.text} on {here} or its fingers"
+    some(thing) if thing.kind is :berth =>
+      "berth {thing.name.text} is on pontoon {thing.pontoon.text}, but this socket is on {here}"
+    some(thing) => "{thing.name.text} is a {thing.kind.name}, not a berth"
+  }
+}
+
+data Thing { kind: Kind, name: Name, pontoon: Name }
+
+// A name that's repeated stands for its first use in the file.
+fn things_by_key(pontoons: [Pontoon]) -> Map<Text, Thing> {
+  var things = Map<Text, Thing>()
+  for pontoon in pontoons {
+    for kind in Kind.all {
+      for name in names_of(kind, pontoon) {
+        thing = Thing { kind, name, pontoon: pontoon.name }
+        edit first = things.get_or_insert(unicode.name_key(name.text), thing)
+        if name.location < first.name.location { first = thing }
+      }
+    }
+  }
+
+  things
+}
+
+fn names_of(kind: Kind, pontoon: Pontoon) -> List<Name> {
+  match kind {
+    :pontoon => [pontoon.name]
+    :finger => pontoon.fingers.map(finger => finger.name)
+    :pedestal => pontoon.pedestals.map(pedestal => pedestal.name)
+    :berth => pontoon.berths.map(berth => berth.name)
+    :socket => pontoon.sockets.map(socket => socket.name)
+  }
+}
+
+// Each reservation is for a berth of this pontoon, and no two are for the same one.
+pub spec fn are_sound(pontoon: Pontoon) -> Bool { are_sound_among(pontoon.sockets, pontoon.berths) }
+
+spec fn are_sound_among(sockets: [Socket], berths: [Berth]) -> Bool {
+  every at, socket in sockets {
+    if socket.reserved_for is some(name) {
+      berths.any(berth => berth.name.text == name.text)
+        and every earlier in 0..at { sockets[earlier].reserved_for?.text != name.text }
+    }
+  }
+}
+
+// It's the same socket, and if its reservation matches a berth's name, it's spelled as that is.
+spec fn is_respelling(socket: Socket, written: Socket, berths: [Berth]) -> Bool {
+  name = written.reserved_for else return socket == written
+  key = unicode.name_key(name.text)
+  match berths.first_where(berth => unicode.name_key(berth.name.text) == key) {
+    some(berth) => socket
+      == Socket { ..written, reserved_for: Name { ..name, text: berth.name.text } }
+    none => socket == written
+  }
+}
