@@ -165,3 +165,116 @@ test "a berth that an editor shows below a comment isn't passed unchecked" with 
       == CommandResult { exit_code: 2, stderr: "-:1:29: expected {expected}, found `<U+2028>`\n" }
   })
 }
+
+test "reservations give each berth its own socket, and leave the rest to the others"
+    with scenarios {
+  input = """
+    pontoon A length 30m \{
+      berth A1 at 8m cable 15m accepts 16A
+      pedestal P1 at 10m \{
+        socket P1a 16A for a1
+        socket P1b 16A for A2
+        socket for 16A
+      }
+      finger F1 at 12m length 8m \{ berth A2 at 4m cable 6m accepts 16A }
+      berth A3 at 15m cable 15m accepts 16A
+    }
+    """
+  stdout = """
+    PASS berth A1: one suitable socket is in reach
+      at 8m on pontoon A, with 15m of cable, accepts 16A
+      socket: P1a (16A, pedestal P1), 2m away, 13m to spare, reserved for A1
+        2m along pontoon A, from 8m to 10m
+
+    PASS berth A2: one suitable socket is in reach
+      at 4m on finger F1, with 6m of cable, accepts 16A
+      socket: P1b (16A, pedestal P1), 6m away, 0m to spare, reserved for A2
+        4m along finger F1, from 4m to 0m
+        2m along pontoon A, from 12m to 10m
+
+    PASS berth A3: one suitable socket is in reach
+      at 15m on pontoon A, with 15m of cable, accepts 16A
+      socket: for (16A, pedestal P1), 5m away, 10m to spare
+        5m along pontoon A, from 15m to 10m
+
+    PASS: 3 berths checked, 0 failed
+
+    """
+  with_tool(() => {
+    expect run_command("-", input: input) == CommandResult { stdout }
+  })
+}
+
+test "a reservation that's too far or of the wrong amperage fails, whatever else is near"
+    with scenarios {
+  input = """
+    pontoon A length 40m \{
+      pedestal P1 at 5m \{ socket P1a 16A socket P1b 32A for A2 }
+      pedestal P2 at 30m \{ socket P2a 16A for A1 }
+      berth A1 at 6m cable 10m accepts 16A
+      berth A2 at 7m cable 10m accepts 16A
+    }
+    """
+  stdout = """
+    FAIL berth A1: no suitable socket is in reach
+      at 6m on pontoon A, with 10m of cable, accepts 16A
+      nearest miss: P2a (16A, pedestal P2), 24m away, 14m too far, reserved for A1
+        24m along pontoon A, from 6m to 30m
+
+    FAIL berth A2: no suitable socket is in reach
+      at 7m on pontoon A, with 10m of cable, accepts 16A
+      nearest miss: P1b (32A, pedestal P1), 2m away, 8m to spare, wrong amperage, reserved for A2
+        2m along pontoon A, from 7m to 5m
+
+    FAIL: 2 berths checked, 2 failed
+
+    """
+  with_tool(() => {
+    expect run_command("-", input: input) == CommandResult { exit_code: 1, stdout }
+  })
+}
+
+test "another berth's socket can be the nearest miss" with scenarios {
+  input = """
+    pontoon A length 40m \{
+      pedestal P1 at 5m \{ socket P1a 16A for A1 }
+      pedestal P2 at 30m \{ socket P2a 16A }
+      berth A1 at 4m cable 10m accepts 16A
+      berth A2 at 7m cable 10m accepts 16A
+    }
+    """
+  stdout = """
+    PASS berth A1: one suitable socket is in reach
+      at 4m on pontoon A, with 10m of cable, accepts 16A
+      socket: P1a (16A, pedestal P1), 1m away, 9m to spare, reserved for A1
+        1m along pontoon A, from 4m to 5m
+
+    FAIL berth A2: no suitable socket is in reach
+      at 7m on pontoon A, with 10m of cable, accepts 16A
+      nearest miss: P1a (16A, pedestal P1), 2m away, 8m to spare, reserved for A1
+        2m along pontoon A, from 7m to 5m
+      nearest suitable: P2a (16A, pedestal P2), 23m away, 13m too far
+        23m along pontoon A, from 7m to 30m
+
+    FAIL: 2 berths checked, 1 failed
+
+    """
+  with_tool(() => {
+    expect run_command("-", input: input) == CommandResult { exit_code: 1, stdout }
+  })
+}
+
+test "a socket can't be reserved for another pontoon's berth" with scenarios {
+  input = """
+    pontoon A length 20m \{
+      pedestal P1 at 5m \{
+        socket P1a 16A for B1
+      }
+    }
+    pontoon B length 20m \{ berth B1 at 5m cable 10m accepts 16A }
+    """
+  stderr = "-:3:24: berth B1 is on pontoon B, but this socket is on pontoon A\n"
+  with_tool(() => {
+    expect run_command("-", input: input) == CommandResult { exit_code: 2, stderr }
+  })
+}

@@ -2,17 +2,26 @@
 import ./marina { Berth, Metres, Socket }
 import ./route
 
-pub type Verdict = powered(Socket) | ambiguous(candidates: List<Socket>) | unpowered(Misses)
+pub type Verdict =
+  | powered(Socket)
+  | ambiguous(candidates: List<Socket>)
+  | unpowered(Misses)
+  | reserved_miss(Socket)  // The berth's reserved socket is too far, or has the wrong amperage.
 
-// `nearest` is the nearest socket of any amperage, and `nearest_suitable` is the nearest that the
-// berth accepts. They can be the same one.
+// `nearest` is the nearest socket of all, and `nearest_suitable` is the nearest unreserved one that
+// the berth accepts. They can be the same one.
 pub data Misses { nearest: Socket?, nearest_suitable: Socket? }
 
 pub fn cable_needed(berth: Berth, socket: Socket) -> Metres {
   route.distance(berth.place, socket.pedestal.place)
 }
 
-pub fn is_suitable(berth: Berth, socket: Socket) -> Bool { berth.accepts.has(socket.amperage) }
+pub fn accepts(berth: Berth, socket: Socket) -> Bool { berth.accepts.has(socket.amperage) }
+
+// For a berth that has no reservation.
+fn is_suitable(berth: Berth, socket: Socket) -> Bool {
+  socket.reserved_for is none and accepts(berth, socket)
+}
 
 pub fn is_in_reach(berth: Berth, socket: Socket) -> Bool {
   cable_needed(berth, socket) <= berth.cable
@@ -20,17 +29,40 @@ pub fn is_in_reach(berth: Berth, socket: Socket) -> Bool {
 
 // Judges a berth by the sockets of its own pontoon.
 pub fn judge(berth: Berth, sockets: [Socket]) -> Verdict {
-  claim (result is :powered(_)) == (sockets.count(socket => can_power(berth, socket)) == 1)
+  claim (result is :powered(_)) == (usable(berth, sockets).size == 1)
   claim match result {
-    :powered(socket) => sockets.has(socket) and can_power(berth, socket)
-    :ambiguous(candidates) =>
-      candidates.size > 1 and candidates == sockets.filter(socket => can_power(berth, socket))
-    :unpowered(misses) => not sockets.any(socket => can_power(berth, socket))
+    :powered(socket) => usable(berth, sockets) == [socket]
+    :ambiguous(candidates) => candidates.size > 1 and candidates == usable(berth, sockets)
+    :unpowered(misses) => usable(berth, sockets).size == 0
+      and reservation(berth, sockets) is none
       and are_nearest(misses, berth, sockets)
       and breaks_ties(misses, berth, sockets)
+    :reserved_miss(socket) => reservation(berth, sockets) == socket and not fits(berth, socket)
   }
 
-  candidates = sockets.filter(socket => is_suitable(berth, socket) and is_in_reach(berth, socket))
+  // No boat is given a socket that it can't plug into, or one that's reserved for another.
+  claim match result {
+    :powered(socket) =>
+      sockets.has(socket) and fits(berth, socket) and not is_anothers(socket, berth)
+    :ambiguous(candidates) =>
+      candidates.all(socket => fits(berth, socket) and not is_anothers(socket, berth))
+    :unpowered(misses) => if misses.nearest_suitable is some(socket) {
+      not is_anothers(socket, berth)
+    }
+    :reserved_miss(socket) => not is_anothers(socket, berth)
+  }
+
+  // One pass finds both kinds, since a second would take half as long again on a large pontoon.
+  candidates = sockets.filter(socket => match socket.reserved_for {
+    some(name) => name.text == berth.name.text
+    none => is_in_reach(berth, socket) and accepts(berth, socket)
+  })
+
+  if candidates.first_where(socket => socket.reserved_for is not none) is some(own) {
+    works = accepts(berth, own) and is_in_reach(berth, own)
+    return if works { :powered(own) } else { :reserved_miss(own) }
+  }
+
   match candidates {
     [] => :unpowered(nearest_misses(berth, sockets))
     [socket] => :powered(socket)
@@ -55,9 +87,29 @@ fn nearest_misses(berth: Berth, sockets: [Socket]) -> Misses {
   }
 }
 
-pub spec fn can_power(berth: Berth, socket: Socket) -> Bool {
+// The sockets that could power this berth. It passes if there's just one.
+pub spec fn usable(berth: Berth, sockets: [Socket]) -> [Socket] {
+  match reservation(berth, sockets) {
+    some(own) => if fits(berth, own) { [own] } else { [] }
+    none => sockets.filter(socket => socket.reserved_for is none and fits(berth, socket))
+  }
+}
+
+pub spec fn reservation(berth: Berth, sockets: [Socket]) -> Socket? {
+  sockets.first_where(socket => socket.reserved_for?.text == berth.name.text)
+}
+
+spec fn is_anothers(socket: Socket, berth: Berth) -> Bool {
+  socket.reserved_for is some(name) and name.text != berth.name.text
+}
+
+pub spec fn fits(berth: Berth, socket: Socket) -> Bool {
   route.distance(berth.place, socket.pedestal.place) <= berth.cable
     and any amperage in berth.accepts { amperage == socket.amperage }
+}
+
+spec fn would_suit(berth: Berth, socket: Socket) -> Bool {
+  berth.accepts.has(socket.amperage) and socket.reserved_for is none
 }
 
 spec fn are_nearest(misses: Misses, berth: Berth, sockets: [Socket]) -> Bool {
@@ -65,7 +117,7 @@ spec fn are_nearest(misses: Misses, berth: Berth, sockets: [Socket]) -> Bool {
     and is_nearest(
       misses.nearest_suitable,
       berth,
-      sockets.filter(socket => berth.accepts.has(socket.amperage)),
+      sockets.filter(socket => would_suit(berth, socket)),
     )
 }
 
@@ -85,5 +137,5 @@ spec fn breaks_ties(misses: Misses, berth: Berth, sockets: [Socket]) -> Bool {
 spec fn wins_tie(found: Socket?, berth: Berth, sockets: [Socket]) -> Bool {
   miss = found else return true
   tied = sockets.filter(socket => cable_needed(berth, socket) == cable_needed(berth, miss))
-  found == (tied.first_where(socket => berth.accepts.has(socket.amperage)) else tied.first())
+  found == (tied.first_where(socket => would_suit(berth, socket)) else tied.first())
 }

@@ -53,3 +53,26 @@ test "of equally near misses, a suitable one is chosen, and then the first" {
 test "with no sockets there's nothing to miss" {
   expect judge(berth(), []) == :unpowered(Misses { nearest: none, nearest_suitable: none })
 }
+
+fn Socket.reserved(self, berth: Str) -> Socket { Socket { ..self, reserved_for: named(berth) } }
+
+test "a berth with a reservation is judged by that socket alone" {
+  spare = socket("spare", 16, 20)
+  good = socket("good", 32, 30).reserved("B")
+  expect judge(berth(), [spare, good]) == :powered(good)
+
+  bad = each(socket("far", 16, 30.001), socket("strong", 63, 20)).reserved("B")
+  expect judge(berth(), [spare, bad]) == :reserved_miss(bad)
+}
+
+test "another berth's socket is never suitable, but can be the nearest miss" {
+  taken = socket("taken", 16, 20).reserved("C")
+  near = socket("near", 16, 25)
+  far = socket("far", 16, 35)
+  expect judge(berth(), [taken, near]) == :powered(near)
+  expect judge(berth(), [taken, far])
+    == :unpowered(Misses { nearest: taken, nearest_suitable: far })
+  expect judge(berth(), [taken]) == :unpowered(Misses { nearest: taken, nearest_suitable: none })
+  expect judge(berth(), [socket("tied", 16, 35).reserved("C"), far])
+    == :unpowered(Misses { nearest: far, nearest_suitable: far })
+}

@@ -13,6 +13,7 @@ pub fn berth_entry(pontoon: Pontoon, berth: Berth, verdict: Verdict) -> Text {
       socket_entry("candidate", pontoon, berth, socket) called
     }
     :unpowered(misses) => miss_entries(pontoon, berth, misses) called
+    :reserved_miss(socket) => socket_entry("nearest miss", pontoon, berth, socket) called
   }
 
   (mark, finding, details) = match verdict {
@@ -25,6 +26,11 @@ pub fn berth_entry(pontoon: Pontoon, berth: Berth, verdict: Verdict) -> Text {
     )
     :unpowered(misses) =>
       ("FAIL", "no suitable socket is in reach", miss_entries(pontoon, berth, misses))
+    :reserved_miss(socket) => (
+      "FAIL",
+      "no suitable socket is in reach",
+      socket_entry("nearest miss", pontoon, berth, socket),
+    )
   }
 
   place = "{in_metres(berth.place.position)} on {pontoon.walkway_title(berth.place.finger)}"
@@ -67,8 +73,9 @@ fn socket_entry(role: Str, pontoon: Pontoon, berth: Berth, socket: Socket) -> Te
   }
 
   title = "{socket.name.text} ({socket.amperage}A, pedestal {socket.pedestal.name.text})"
-  mismatch = if power.is_suitable(berth, socket) { "" } else { ", wrong amperage" }
-  var entry = "  {role}: {title}, {in_metres(needed)} away, {margin}{mismatch}\n"
+  mismatch = if power.accepts(berth, socket) { "" } else { ", wrong amperage" }
+  reserved = if socket.reserved_for is some(name) { ", reserved for {name.text}" } else { "" }
+  var entry = "  {role}: {title}, {in_metres(needed)} away, {margin}{mismatch}{reserved}\n"
   for leg in route.legs(berth.place, socket.pedestal.place) {
     ends = "from {in_metres(leg.from)} to {in_metres(leg.to)}"
     entry.add("    {in_metres(leg.length())} along {pontoon.walkway_title(leg.finger)}, {ends}\n")

@@ -88,7 +88,7 @@ fn survey_pontoon(pontoon: Pontoon, edit users: Users, write: fn([u8]) fails io.
     verdict = power.judge(berth, pontoon.sockets)
     match verdict {
       :powered(socket) => users.get_or_insert(socket.name.text, []).push(berth.name.text)
-      :ambiguous(_) | :unpowered(_) => failed_count += 1
+      :ambiguous(_) | :unpowered(_) | :reserved_miss(_) => failed_count += 1
     }
 
     write(report.berth_entry(pontoon, berth, verdict) + "\n")
@@ -102,9 +102,7 @@ pub spec fn every_berth_passes(marina_layout: Layout) -> Bool {
 }
 
 spec fn has_one_socket_per_berth(pontoon: Pontoon) -> Bool {
-  every berth in pontoon.berths {
-    pontoon.sockets.count(socket => power.can_power(berth, socket)) == 1
-  }
+  every berth in pontoon.berths { power.usable(berth, pontoon.sockets).size == 1 }
 }
 
 spec fn has_entries(pontoon: Pontoon) -> Bool {
@@ -112,9 +110,7 @@ spec fn has_entries(pontoon: Pontoon) -> Bool {
 }
 
 spec fn failing_count(pontoon: Pontoon) -> Int {
-  pontoon.berths.count(
-    berth => pontoon.sockets.count(socket => power.can_power(berth, socket)) != 1
-  )
+  pontoon.berths.count(berth => power.usable(berth, pontoon.sockets).size != 1)
 }
 
 // The names of the berths whose one socket has this name, in the order of the file.
@@ -127,8 +123,7 @@ spec fn names_using(socket: Text, berths: [Berth], pontoon: Pontoon) -> [Text] {
 }
 
 spec fn is_plugged_into(name: Text, berth: Berth, pontoon: Pontoon) -> Bool {
-  pontoon.sockets.filter(socket => power.can_power(berth, socket)) is [only]
-    and only.name.text == name
+  power.usable(berth, pontoon.sockets) is [only] and only.name.text == name
 }
 
 spec fn listed(users: Users, socket: Text) -> [Text] {
