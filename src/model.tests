@@ -10,7 +10,7 @@ pub fn outcome(sample: Sample) -> Outcome {
   var report = "", berth_count = 0, powered = List<Plug>()
   for pontoon in sample.pontoons {
     for berth in pontoon.berths {
-      reaches = reaches_of(berth, pontoon, sample.step)
+      reaches = judged_by(berth, reaches_of(berth, pontoon, sample.step))
       usable = reaches.filter(reach => reach.is_suitable and reach.needed <= berth.cable)
       report.add(entry(pontoon, berth, reaches, usable) + "\n")
       berth_count += 1
@@ -26,6 +26,14 @@ pub fn outcome(sample: Sample) -> Outcome {
   summary = "{if passes { "PASS" } else { "FAIL" }}: {checked} checked, {failed_count} failed\n"
   Outcome { report: report + warnings(powered) + summary, passes }
 }
+
+// A berth with a reservation is judged by that socket alone.
+fn judged_by(berth: Berth, reaches: [Reach]) -> List<Reach> {
+  own = reaches.filter(reach => is_for(berth, reach.socket))
+  if own.is_empty() { copy reaches } else { own }
+}
+
+fn is_for(berth: Berth, socket: Socket) -> Bool { socket.reserved_for?.text == berth.name.text }
 
 // ## Walking
 
@@ -87,7 +95,8 @@ fn reaches_of(berth: Berth, pontoon: Pontoon, step: Length) -> List<Reach> {
       legs.add("    {metres(length)} along {walkway}, {ends}\n")
     }
 
-    Reach { socket, is_suitable: berth.accepts.has(socket.amperage), needed, legs }
+    is_open = socket.reserved_for is none or is_for(berth, socket)
+    Reach { socket, is_suitable: is_open and berth.accepts.has(socket.amperage), needed, legs }
   })
 }
 
@@ -114,7 +123,10 @@ fn misses(pontoon: Pontoon, berth: Berth, reaches: [Reach]) -> Text {
   searched = "on pontoon {pontoon.name.text} or its fingers"
   by_distance = reaches.sorted_by(reach => (reach.needed, not reach.is_suitable))
   nearest = by_distance.first() else return "  there is no socket {searched}\n"
-  if nearest.is_suitable { return nearest.lines("nearest miss", berth) }
+  if nearest.is_suitable or is_for(berth, nearest.socket) {
+    return nearest.lines("nearest miss", berth)
+  }
+
   nearest.lines("nearest miss", berth) + match by_distance.first_where(reach => reach.is_suitable) {
     some(suitable) => suitable.lines("nearest suitable", berth)
     none => "  there is no suitable socket {searched}\n"
@@ -125,8 +137,9 @@ fn Reach.lines(self, role: Str, berth: Berth) -> Text {
   spare = berth.cable - @needed
   margin = "{metres(spare.abs())} {if spare < 0 { "too far" } else { "to spare" }}"
   title = "{@socket.name.text} ({@socket.amperage}A, pedestal {@socket.pedestal.name.text})"
-  mismatch = if @is_suitable { "" } else { ", wrong amperage" }
-  "  {role}: {title}, {metres(@needed)} away, {margin}{mismatch}\n{@legs}"
+  mismatch = if berth.accepts.has(@socket.amperage) { "" } else { ", wrong amperage" }
+  reserved = if @socket.reserved_for is some(name) { ", reserved for {name.text}" } else { "" }
+  "  {role}: {title}, {metres(@needed)} away, {margin}{mismatch}{reserved}\n{@legs}"
 }
 
 // The names of a berth that passes, and of its socket.

@@ -144,7 +144,7 @@ test "every file of up to eight lines is read just when it nests as the spec say
 
 test "a file is read as the marina that was written, with each line and column" (_run: Int) {
   written = samples.draw()
-  expect parse(written.text) == written.pontoons
+  expect parse(written.text) == written.as_written
 }
 
 // Where the problem with a file is, if it has one.
@@ -183,7 +183,7 @@ test "a file with any token left out or doubled is refused" (_run: Int) {
 test "a file that's cut short is blamed on its open brace, or on its end mid-item" (_run: Int) {
   written = samples.draw()
   token = sim.one_of(written.tokens[1..])
-  is_between_items = token.text is "}" | "," or Kind.from_name(token.text) is not none
+  is_between_items = token.text is "}" | "," | "for" or Kind.from_name(token.text) is not none
   expected: Location? = if is_between_items { token.inside } else { token.location }
   expect blamed_in(written.text[..token.offset]) == expected
 }

@@ -7,10 +7,12 @@ import ./marina {
 }
 
 // Every position is a whole number of `step`s. A walkway has only a few, so ties are common.
+// `pontoons` spells each reservation as its berth's name is, and `as_written` as the file does.
 pub data Sample {
   text: Text,
   tokens: List<WrittenToken>,
   pontoons: List<Pontoon>,
+  as_written: List<Pontoon>,
   step: Length,
   problems: List<Problem>,
 }
@@ -50,15 +52,23 @@ const gaps: List<Text> = [
   "#\r\n",
 ]
 
-// About `flaw_percent` of the names are repeats, and as many positions are beyond an end. A test
-// that calls this needs a parameter, such as `_run: Int`, or it's only run once.
+// About `flaw_percent` of the names are repeats, as many positions are beyond an end, and as many
+// reservations are for just any name. Half of the samples have no reservations. A test that calls
+// this needs a parameter, such as `_run: Int`, or it's only run once.
 pub fn draw(flaw_percent: Int = 0) -> Sample {
-  var writer = Writer { step: Metres.units(sim.one_of(step_sizes)), flaw_percent }
+  var writer = Writer {
+    step: Metres.units(sim.one_of(step_sizes)),
+    flaw_percent,
+    reserved_percent: sim.one_of([0, 0, 20, 60]),
+  }
+
   if Sim.below(4) == 1 { writer.text = "\u{feff}" }
-  pontoons = List.filled_by(1 + Sim.below(3), _ => writer.pontoon())
+  as_written = List.filled_by(1 + Sim.below(3), _ => writer.pontoon())
   writer.put(sim.one_of(["", "\n", " # no line end"]))
+  pontoons = writer.resolve(as_written)
+  writer.problems.sort_by(problem => problem.location)
   Writer { text, tokens, step, problems, .. } = take writer
-  Sample { text, tokens, pontoons, step, problems }
+  Sample { text, tokens, pontoons, as_written, step, problems }
 }
 
 // Prints a length as a report should, with no more decimals than it needs.
@@ -75,14 +85,24 @@ pub fn walkway_title(pontoon: Pontoon, finger: Finger?) -> Text {
   }
 }
 
-data FirstUse { stem: Int, number: Int, location: Location }
+// A name, however it's spelled.
+data NameKey { stem: Int, number: Int }
+
+data Use { key: NameKey, kind: Text, name: Name, pontoon: Int }
+
+data Reservation { key: NameKey, name: Name, socket: Name, pontoon: Int }
 
 type Writer {
   step: Length,
   flaw_percent: Int,
+  reserved_percent: Int,
   text: Text = "",
   here: Location = Location { line: 1, column: 1 },
-  names: List<FirstUse> = [],
+  pontoon_index: Int = 0,
+  keys: List<NameKey> = [],
+  uses: List<Use> = [],
+  reservations: List<Reservation> = [],
+  promised: List<NameKey> = [],  // These berths have a reservation, and are still to be written.
   problems: List<Problem> = [],
   tokens: List<WrittenToken> = [],
   open_braces: List<Location> = [],
@@ -92,6 +112,7 @@ fn Writer.pontoon(edit self) -> Pontoon {
   name = @name("pontoon")
   var pontoon = Pontoon { name, length: @walkway_length() }
   @walkway(edit pontoon, finger: none)
+  @pontoon_index += 1
   pontoon
 }
 
@@ -104,6 +125,8 @@ fn Writer.walkway(edit self, edit pontoon: Pontoon, finger: Finger?) {
       else => @finger(edit pontoon)
     }
   }
+
+  while finger is none and not @promised.is_empty() { pontoon.berths.push(@berth(pontoon, finger)) }
 
   _ = @token("}")
 }
@@ -124,7 +147,9 @@ fn Writer.pedestal(edit self, edit pontoon: Pontoon, finger: Finger?) {
   _ = @token("\{")
   for _ in 0..sim.one_of([1, 1, 2, 0, 3, 6]) {
     socket_name = @name("socket")
-    pontoon.sockets.push(Socket { name: socket_name, amperage: @amperage(), pedestal })
+    amperage = @amperage()
+    reserved_for = @reservation(socket_name)
+    pontoon.sockets.push(Socket { name: socket_name, amperage, pedestal, reserved_for })
   }
 
   _ = @token("}")
@@ -153,27 +178,98 @@ fn Writer.is_flawed(self) -> Bool { 100 - Sim.below(100) <= @flaw_percent }
 
 fn Writer.name(edit self, kind: Str) -> Name {
   _ = @token(kind)
-  if not @names.is_empty() and @is_flawed() { return @repeated_name(sim.one_of(@names)) }
+  key = if kind == "berth" and @promised.pop() is some(promised) {
+    promised
+  } else if not @keys.is_empty() and @is_flawed() {
+    sim.one_of(@keys)
+  } else {
+    @new_key()
+  }
 
+  name = @spelled(key)
+  if @uses.first_where(use => use.key == key) is some(first) {
+    used_at = "line {first.name.location.line}, column {first.name.location.column}"
+    message = "the name {name.text} is already used at {used_at}"
+    @problems.push(Problem { location: name.location, message })
+  }
+
+  @uses.push(Use { key, kind, name, pontoon: @pontoon_index })
+  name
+}
+
+fn Writer.new_key(edit self) -> NameKey {
   stem = Sim.below(stems.size)
-  number = @names.count(first => first.stem == stem)
-  name = @spelled(stem, number)
-  @names.push(FirstUse { stem, number, location: name.location })
-  name
+  key = NameKey { stem, number: @keys.count(other => other.stem == stem) }
+  @keys.push(key)
+  key
 }
 
-fn Writer.repeated_name(edit self, first: FirstUse) -> Name {
-  name = @spelled(first.stem, first.number)
-  used_at = "line {first.location.line}, column {first.location.column}"
-  message = "the name {name.text} is already used at {used_at}"
-  @problems.push(Problem { location: name.location, message })
-  name
-}
-
-fn Writer.spelled(edit self, stem: Int, number: Int) -> Name {
-  text = "{sim.one_of(stems[stem])}{number}"
+fn Writer.spelled(edit self, key: NameKey) -> Name {
+  text = "{sim.one_of(stems[key.stem])}{key.number}"
   location = @token(text)
   Name { text: Frozen.of(text), location }
+}
+
+// Writes `for` and a name, after some of the sockets.
+fn Writer.reservation(edit self, socket: Name) -> Name? {
+  if 100 - Sim.below(100) > @reserved_percent { return none }
+
+  taken = @reservations.map(earlier => earlier.key)
+  free = @berths_on(@pontoon_index).map(berth => berth.key).filter(key => not taken.has(key))
+  key = if @is_flawed() {
+    sim.one_of([sim.one_of(@keys), sim.one_of(@keys), taken.last() else @new_key(), @new_key()])
+  } else if not free.is_empty() and Sim.below(3) < 2 {
+    sim.one_of(free)
+  } else {
+    later = @new_key()
+    @promised.push(later)
+    later
+  }
+
+  _ = @token("for")
+  name = @spelled(key)
+  @reservations.push(Reservation { key, name, socket, pontoon: @pontoon_index })
+  name
+}
+
+fn Writer.berths_on(self, pontoon: Int) -> List<Use> {
+  @uses.filter(use => use.kind == "berth" and use.pontoon == pontoon)
+}
+
+// Once the whole file is written, gives each reservation its berth's spelling, or notes its
+// problem.
+fn Writer.resolve(edit self, take pontoons: List<Pontoon>) -> List<Pontoon> {
+  for at, reservation in copy @reservations {
+    Reservation { key, name, socket, pontoon } = reservation
+    berth = @berths_on(pontoon).first_where(use => use.key == key) else {
+      @problems.push(Problem { location: name.location, message: @no_berth(reservation, pontoons) })
+      continue
+    }
+
+    earlier = @reservations[..at].filter(other => other.key == key and other.pontoon == pontoon)
+    if earlier.first() is some(first) {
+      message = "socket {first.socket.text} is already reserved for berth {berth.name.text}"
+      @problems.push(Problem { location: name.location, message })
+    }
+
+    for edit each_socket in pontoons[pontoon].sockets {
+      if each_socket.name == socket {
+        each_socket.reserved_for = Name { ..name, text: berth.name.text }
+      }
+    }
+  }
+
+  pontoons
+}
+
+fn Writer.no_berth(self, reservation: Reservation, pontoons: [Pontoon]) -> Text {
+  here = "pontoon {pontoons[reservation.pontoon].name.text}"
+  use = @uses.first_where(other => other.key == reservation.key)
+    else return "there is no berth {reservation.name.text} on {here} or its fingers"
+
+  if use.kind != "berth" { return "{use.name.text} is a {use.kind}, not a berth" }
+  there = "pontoon {pontoons[use.pontoon].name.text}"
+  "berth {use.name.text} is on {there}, but this socket is on {here}"
 }
 
 fn Writer.position(edit self, name: Name, pontoon: Pontoon, finger: Finger?) -> (Length, Location) {
