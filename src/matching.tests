@@ -1,0 +1,83 @@
+import sim { Sim }
+import ./marina { Metres }
+
+// A row for each berth, with its run to each socket in metres, or - if it can't have that one.
+fn sockets_for(rows: [Str]) -> List<Size?> {
+  offers = rows.map(row => {
+    var own = List<Offer>()
+    for socket, word in row.words().list() {
+      if Metres.read(word) is some(run) { own.push(Offer { socket, run }) }
+    }
+
+    own
+  })
+
+  best(offers, rows[0].words().count()).map(choice => choice?.socket)
+}
+
+test "berths give up their nearest sockets so that one more is served" {
+  expect sockets_for(["0 9 -", "- 0 9", "9 - -"]) == [1, 2, 0]
+}
+
+test "the total run is least, though the first berth's isn't" {
+  expect sockets_for(["4 6", "5 15"]) == [1, 0]
+}
+
+test "with too few sockets, the berths that need the most cable go without" {
+  expect sockets_for(["6", "-", "2", "2.001"]) == [none, none, 0, none]
+}
+
+test "equal berths take equal sockets in order" {
+  expect sockets_for(["1 1", "1 1", "1 1"]) == [0, 1, none]
+}
+
+test "one more berth is worth more cable than 64 bits can count" {
+  count = 20
+  offers = List.filled_by(count, berth => {
+    var own: List<Offer> = [Offer { socket: berth, run: marina.max_length }]
+    if berth + 1 < count { own.push(Offer { socket: berth + 1, run: 0 }) }
+    own
+  })
+
+  expect best(offers, count).all(choice => choice?.run == marina.max_length)
+}
+
+expect best([], 3) == [] and best([[]], 0) == [none]
+
+// How many berths go without, and the millimetres of cable. Less is better.
+type Score = (Int, i128)
+
+fn best_of_all(offers: [List<Offer>], taken: [Size]) -> Score {
+  own = offers.first() else return (0, 0)
+  (unserved, cable) = best_of_all(offers[1..], taken)
+  var least: Score = (unserved + 1, cable)
+  for offer in own {
+    if taken.has(offer.socket) { continue }
+    rest = best_of_all(offers[1..], taken + [offer.socket])
+    score = (rest.0, rest.1 + offer.run.units)
+    if score < least { least = score }
+  }
+
+  least
+}
+
+test "it does as well as trying every way" (_run: Int) {
+  socket_count = Sim.below(7)
+  step = Metres.units(sim.one_of([1, 1000, 50_000_000_000_000_000]))
+  (spread, gaps) = (sim.one_of([2, 5, 21]), Sim.below(4))
+  offers = List.filled_by(Sim.below(8), _ => {
+    all = List.filled_by(socket_count, socket => Offer { socket, run: step * Sim.below(spread) })
+    all.filter(_ => Sim.below(4) >= gaps)
+  })
+
+  choices = best(offers, socket_count)
+  expect choices.size == offers.size
+  var taken = Set<Size>(), cable: i128 = 0
+  for berth, choice in choices {
+    offer = choice else continue
+    expect offers[berth].has(offer) and taken.add(offer.socket)
+    cable += offer.run.units
+  }
+
+  expect (offers.size - taken.size, cable) == best_of_all(offers, [])
+}
