@@ -40,8 +40,13 @@ pub type Amperage = Int where it >= 1
 
 pub data Pedestal { name: Name, place: Place, position_written_at: Location }
 
-// `reserved_for` is the name after `for`.
-pub data Socket { name: Name, amperage: Amperage, pedestal: Pedestal, reserved_for: Name? = none }
+pub data Socket {
+  name: Name,
+  amperage: Amperage,
+  pedestal: Pedestal,
+  reserved_for: Name? = none,  // The name after `for`.
+  amperage_end: Size,  // How many bytes of the text come before the place for a reservation.
+}
 
 pub data Berth {
   name: Name,

@@ -143,7 +143,7 @@ fn Reach.lines(self, role: Str, berth: Berth) -> Text {
 }
 
 // The names of a berth that passes, and of its socket.
-data Plug { socket: Text, berth: Text }
+pub data Plug { socket: Text, berth: Text }
 
 fn warnings(powered: [Plug]) -> Text {
   var text = ""
@@ -155,4 +155,53 @@ fn warnings(powered: [Plug]) -> Text {
   }
 
   text
+}
+
+// ## Assigning
+
+// How many berths some new reservations serve, and the millimetres of cable that they take.
+pub data Score { served: Int, cable: i128 }
+
+// The sockets that could be reserved for a berth.
+fn choices_for(berth: Berth, pontoon: Pontoon, step: Length) -> List<Reach> {
+  if pontoon.sockets.any(socket => is_for(berth, socket)) { return [] }
+  reaches_of(berth, pontoon, step)
+    .filter(reach => reach.is_suitable and reach.needed <= berth.cable)
+}
+
+// It's none if one of them isn't allowed.
+pub fn score(added: [Plug], pontoon: Pontoon, step: Length) -> Score? {
+  var cable: i128 = 0
+  for plug in added {
+    berth = try pontoon.berths.first_where(berth => berth.name.text.value == plug.berth)
+    choices = choices_for(berth, pontoon, step)
+    cable += (try choices.first_where(
+      reach => reach.socket.name.text.value == plug.socket
+    )).needed.units
+  }
+
+  Score { served: added.size, cable }
+}
+
+// Goes through the sockets, and keeps the least cable for every set of berths that they can serve.
+pub fn best_score(pontoon: Pontoon, step: Length) -> Score {
+  choices = pontoon.berths.map(berth => choices_for(berth, pontoon, step))
+  var least = Map<List<Bool>, i128>()
+  least[List.filled(choices.size, false)] = 0
+  for socket in pontoon.sockets {
+    before = copy least
+    for berth, own in choices {
+      reach = own.first_where(choice => choice.socket == socket) else continue
+      for is_served, cable in before {
+        if is_served[berth] { continue }
+        var with_berth = copy is_served
+        with_berth[berth] = true
+        total = cable + reach.needed.units
+        least[with_berth] = min(least.get(with_berth) else total, total)
+      }
+    }
+  }
+
+  scores = least.map((is_served, cable) => Score { served: is_served.count(is_in => is_in), cable })
+  scores.min_by(found => (-found.served, found.cable)) else panic("serving nobody is a way")
 }

@@ -160,9 +160,10 @@ fn parse_socket(edit input: Tokens, pedestal: Pedestal) -> Socket {
   }
 
   name = values.name(input.next(), :socket)
+  amperage_end = input.end_of_next()
   amperage = values.amperage(input.next())
   reserved_for: Name? = if input.eat("for") { values.name(input.next(), :berth) } else { none }
-  Socket { name, amperage, pedestal, reserved_for }
+  Socket { name, amperage, pedestal, reserved_for, amperage_end }
 }
 
 fn parse_berth(edit input: Tokens, finger: Finger?) -> Berth {

@@ -19,7 +19,7 @@ pub fn cable_needed(berth: Berth, socket: Socket) -> Metres {
 pub fn accepts(berth: Berth, socket: Socket) -> Bool { berth.accepts.has(socket.amperage) }
 
 // For a berth that has no reservation.
-fn is_suitable(berth: Berth, socket: Socket) -> Bool {
+pub fn is_suitable(berth: Berth, socket: Socket) -> Bool {
   socket.reserved_for is none and accepts(berth, socket)
 }
 

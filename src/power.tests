@@ -8,7 +8,7 @@ fn on_pontoon(position: Length) -> Place { Place { finger: none, position } }
 
 fn socket(name: Str, amperage: Amperage, position: Length) -> Socket {
   pedestal = Pedestal { name: named("P"), place: on_pontoon(position), position_written_at: here }
-  Socket { name: named(name), amperage, pedestal }
+  Socket { name: named(name), amperage, pedestal, amperage_end: 0 }
 }
 
 // It reaches from 10 m to 30 m.

@@ -148,8 +148,15 @@ fn Writer.pedestal(edit self, edit pontoon: Pontoon, finger: Finger?) {
   for _ in 0..sim.one_of([1, 1, 2, 0, 3, 6]) {
     socket_name = @name("socket")
     amperage = @amperage()
+    amperage_end = @text.size
     reserved_for = @reservation(socket_name)
-    pontoon.sockets.push(Socket { name: socket_name, amperage, pedestal, reserved_for })
+    pontoon.sockets.push(Socket {
+      name: socket_name,
+      amperage,
+      pedestal,
+      reserved_for,
+      amperage_end,
+    })
   }
 
   _ = @token("}")

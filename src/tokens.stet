@@ -4,8 +4,8 @@ import ./marina { Location }
 // The text is empty at the end of the file.
 pub data Token { text: Str, location: Location }
 
-pub type Tokens { cursor: Cursor }
-  claim is_at_token(@cursor.rest)
+pub type Tokens { cursor: Cursor, text_size: Size }
+  claim is_at_token(@cursor.rest) and @cursor.rest.size <= @text_size
 
 type Cursor { rest: Str, line: Int = 1, column: Int = 1 }
   // So the column can't overflow.
@@ -23,7 +23,7 @@ pub fn Tokens.new(text: Str) -> Tokens {
 
   var cursor = Cursor { rest: text.trim_prefix("\u{feff}") }
   cursor.skip_blanks()
-  Tokens { cursor }
+  Tokens { cursor, text_size: text.size }
 }
 
 pub fn Tokens.peek(self) -> Token {
@@ -35,6 +35,9 @@ pub fn Tokens.peek(self) -> Token {
   size = if rest.get(0) is some(byte) and punctuation.has(byte) { 1 } else { word_size }
   Token { text: rest[..size], location: Location { line, column } }
 }
+
+// How many bytes of the text there are, up to the end of the next token.
+pub fn Tokens.end_of_next(self) -> Size { @text_size - @cursor.rest.size + @peek().text.size }
 
 pub fn Tokens.next(edit self) -> Token {
   claim if result.text.is_empty() {

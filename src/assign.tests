@@ -1,0 +1,71 @@
+import ./model
+import ./samples
+
+fn reserved(contents: [u8]) -> List<u8> {
+  text = contents.utf8_lossy()
+  reserve(contents, text, layout.read(text))
+}
+
+fn with_sockets(sockets: Str, berths: Str) -> Text {
+  "pontoon A length 9m \{ pedestal P at 0m \{ {sockets} } {berths} }"
+}
+
+test "a reservation that fails is kept, and neither its socket nor its berth gets another" {
+  berths = "berth B at 0m cable 1m accepts 32A berth C at 0m cable 1m accepts 16A"
+  text = with_sockets("socket S 16A for b socket T 32A", berths)
+  expect reserved(text) == text.bytes
+}
+
+test "a name is added as its berth spells it, even if it's `for`" {
+  name = each("for", "Ka\u{30a}RE")
+  berth = "berth {name} at 0m cable 1m accepts 16A"
+  expect reserved(with_sockets("socket S 016A#\n", berth))
+    == with_sockets("socket S 016A for {name}#\n", berth).bytes
+}
+
+fn among_comments(comment: [u8], first: Str, second: Str) -> List<u8> {
+  concat([
+    "\u{feff}pontoon Å length 9m \{ pedestal P at 0m \{ #",
+    comment,
+    "\rsocket Ø 16A{first}#",
+    comment,
+    "\nsocket T 32A{second}} berth B at 0m cable 1m accepts 32A",
+    " berth C at 0m cable 1m accepts 16A } #",
+    comment,
+  ])
+}
+
+test "a comment's bytes are kept, and move no reservation, even if they aren't UTF-8" {
+  pieces: List<List<u8>> = [[], ['A'], [0xe5], [0x80], [0xf0, 0x9f, 0x9a], [0xef, 0xbf, 0xbd], [0]]
+  for a in pieces {
+    for b in pieces {
+      for c in pieces {
+        comment = a + b + c
+        expect reserved(among_comments(comment, "", ""))
+          == among_comments(comment, " for C", " for B")
+      }
+    }
+  }
+}
+
+test "a generated file only gains reservations, which pass and can't be bettered" (_run: Int) {
+  written = samples.draw()
+  output = reserved(written.text).into_text() else panic("the file was text")
+  pontoons = layout.read(output).pontoons
+  var expected = "", done = 0
+  for at, before in written.pontoons {
+    var added = List<model.Plug>()
+    for index, socket in before.sockets {
+      if socket.reserved_for is none and pontoons[at].sockets[index].reserved_for is some(berth) {
+        added.push(model.Plug { socket: socket.name.text, berth: berth.text })
+        expected.add("{written.text[done..socket.amperage_end]} for {berth.text}")
+        done = socket.amperage_end
+      }
+    }
+
+    expect model.score(added, before, written.step) == model.best_score(before, written.step)
+  }
+
+  expect output == expected + written.text[done..]
+  expect reserved(output) == output.bytes
+}
