@@ -1,26 +1,45 @@
-// pontoon FILE
+// pontoon [--assign] FILE
 //
-// Reads a marina's layout file, and reports on each berth's power. README.md has the exit codes.
+// Reads a marina's layout file, and reports on each berth's power, or reserves sockets for them.
+// README.md has the exit codes.
 must only panic explicitly
 
 import cli
 import io
 import printf
-import ./layout
+import ./assign
+import ./layout { Malformed }
 import ./survey
 
 // Checks that each berth's cable reaches exactly one suitable socket.
+//
+// To reserve a socket for a berth on its pontoon, end it with `for` and the berth's name.
+// That berth is then judged by that socket alone, and no other berth can use it.
+// Example: socket P1a 16A for A1
+//
+// --assign reserves sockets for as many more berths as it can, with the least cable in all.
+// It changes no file. If any berths still fail, it names them and exits with 1.
+// Example: pontoon --assign dock.marina > assigned.marina
 data Options {
+  assign: Bool,          // print the layout with reservations added, in place of the report
   file: cli.FileOrDash,  // the layout file, or - for standard input
 }
 
 Options is cli.Cli { file as "FILE" }
 
 fn main() -> u8 {
-  // All of the file is checked, and the exit code is that check's.
+  // All of the file is checked or assigned, as was asked, and the exit code is that job's.
   claim cli.read failed _ or io.reader_or_stdin failed _ or io.Reader.read_all called
-  claim after io.Reader.read_all(_) returned contents { check(_, contents.utf8_lossy()) called }
+  claim after io.Reader.read_all(_) returned contents {
+    check(_, contents.utf8_lossy()) called or print_assigned(_, contents) called
+  }
+
+  claim every cli.read<Options> returned given {
+    if given.assign { check never called } else { print_assigned never called }
+  }
+
   claim every check(_, _) returned code { result == code }
+  claim every print_assigned(_, _) returned code { result == code }
   claim if io.reader_or_stdin failed _ or io.Reader.read_all failed _ { result == 2 }
 
   // It's the file that the command line names.
@@ -29,7 +48,9 @@ fn main() -> u8 {
   }
 
   // `--help` is the only other way to exit with 0.
-  claim if result == 0 { check returned 0 or cli.read failed _ }
+  claim if result == 0 {
+    check returned 0 or print_assigned returned 0 or cli.read failed _
+  }
 
   // A wrong command line gets the library's message and exit code.
   claim after cli.read failed refusal { cli.report(refusal) called }
@@ -39,6 +60,8 @@ fn main() -> u8 {
   contents = io.reader_or_stdin(options.file.path()).read_all() catch e {
     return io.report(2, "pontoon: {e}")
   }
+
+  if options.assign { return print_assigned(options.file.text(), contents) }
 
   // A byte that isn't UTF-8 is harmless in a comment. Anywhere else, the parser says where it is.
   check(options.file.text(), contents.utf8_lossy())
@@ -64,20 +87,38 @@ fn check(file_name: Str, text: Str) -> u8 {
     result == 2 and io.print_error.calls.size == malformed.problems.size and survey.run never called
   }
 
-  marina_layout = layout.read(text) catch malformed {
-    shown_name = printf.replace_control_chars(file_name)
-    for problem in malformed.problems {
-      at = problem.location
-      io.print_error("{shown_name}:{at.line}:{at.column}: {problem.message}")
-    }
-
-    return 2
-  }
-
+  marina_layout = layout.read(text) catch malformed { return refuse(file_name, malformed) }
   var passes = false
   io.with_stdout(write => passes = survey.run(marina_layout, write)) catch e {
     return io.report(3, "pontoon: the report is incomplete: {e}")
   }
 
   if passes { 0 } else { 1 }
+}
+
+// Returns the exit code.
+fn print_assigned(file_name: Str, contents: [u8]) -> u8 {
+  text = contents.utf8_lossy()
+  marina_layout = layout.read(text) catch malformed { return refuse(file_name, malformed) }
+  output = assign.reserve(contents, text, marina_layout)
+
+  // Reading the output back gives just the verdicts that a check of it would.
+  assigned = layout.read(output.utf8_lossy()) catch _ { panic("the added reservations are sound") }
+  io.write_stdout(output) catch e {
+    return io.report(3, "pontoon: the layout is incomplete: {e}")
+  }
+
+  failing = survey.failing_berths(assigned)
+  for berth in failing { io.print_error("berth {berth.name.text} still fails") }
+  if failing.is_empty() { 0 } else { 1 }
+}
+
+fn refuse(file_name: Str, malformed: Malformed) -> u8 {
+  shown_name = printf.replace_control_chars(file_name)
+  for problem in malformed.problems {
+    at = problem.location
+    io.print_error("{shown_name}:{at.line}:{at.column}: {problem.message}")
+  }
+
+  2
 }

@@ -278,3 +278,106 @@ test "a socket can't be reserved for another pontoon's berth" with scenarios {
     expect run_command("-", input: input) == CommandResult { exit_code: 2, stderr }
   })
 }
+
+test "--assign serves the most berths, and keeps comments, gaps and line ends" with scenarios {
+  input = [
+    "# A1 is nearer to P1, but A2 can reach nothing else.",
+    `pontoon A length 30m {`,
+    `  pedestal P1 at 10m { socket P1a 16A}`,
+    `  pedestal P2 at 20m {`,
+    "    socket P2a\t16A  # by the gate",
+    "  }",
+    "  berth A1 at 11m cable 10m accepts 16A",
+    "  berth A2 at 4m cable 10m accepts 16A",
+    "}",
+  ].join("\r\n")
+  stdout = input.replace("P1a 16A", "P1a 16A for A2").replace("P2a\t16A", "P2a\t16A for A1")
+  with_tool(() => {
+    expect run_command("--assign -", input: input) == CommandResult { stdout }
+  })
+}
+
+test "--assign takes the least cable, and leaves the file as it was" with scenarios {
+  dock = """
+    pontoon A length 30m \{
+      pedestal P1 at 10m \{ socket P1a 16A }
+      pedestal P2 at 20m \{ socket P2a 16A socket P2b 63A }
+      berth A1 at 14m cable 20m accepts 16A
+      finger F1 at 8m length 6m \{ berth A2 at 3m cable 20m accepts 16A }
+    }
+
+    """
+  stdout = dock.replace("P1a 16A", "P1a 16A for A2").replace("P2a 16A", "P2a 16A for A1")
+  with_tool(() => {
+    scenarios.write_file("dock", dock)
+    expect run_command("--assign dock") == CommandResult { stdout }
+    expect scenarios.read_file("dock") == dock
+  })
+}
+
+test "--assign keeps a reservation, and names the berth that's left out" with scenarios {
+  input = """
+    pontoon A length 30m \{
+      pedestal P1 at 10m \{
+        socket P1a 16A for a1
+        socket P1b 16A
+      }
+      berth A1 at 25m cable 15m accepts 16A
+      berth A2 at 4m cable 15m accepts 16A
+      berth A3 at 12m cable 15m accepts 16A
+    }
+
+    """
+  stdout = input.replace("P1b 16A", "P1b 16A for A3")
+  with_tool(() => {
+    expect run_command("--assign -", input: input)
+      == CommandResult { exit_code: 1, stdout, stderr: "berth A2 still fails\n" }
+  })
+}
+
+test "--assign refuses a file just as a check does" with scenarios {
+  twice = """
+    pontoon A length 20m \{
+      pedestal P1 at 5m \{
+        socket P1a 16A for A1
+        socket P1b 32A for a1
+      }
+      berth A1 at 5m cable 10m accepts 16A, 32A
+    }
+
+    """
+  with_tool(() => {
+    stderr = "-:4:24: socket P1a is already reserved for berth A1\n"
+    expect run_command("--assign -", input: twice) == CommandResult { exit_code: 2, stderr }
+    for file in ["malformed", "missing", "-"] {
+      expect run_command("--assign {file}") == run_command(file)
+    }
+  })
+}
+
+test "--assign exits with 3 if its reader goes away" with scenarios {
+  with_tool(() => {
+    process = start_command("--assign good")
+    process.close_output()
+    expect process.wait_for_exit(1m) == 3
+  })
+}
+
+test "--assign names just the berths that fail a check of its output" (_run: Int) with scenarios {
+  written = samples.draw()
+  with_tool(() => {
+    ran = run_command("--assign -", input: written.text)
+    checked = run_command("-", input: ran.stdout)
+    failing = checked.stdout.lines().filter_map(line => line.cut(':').0.strip_prefix("FAIL berth "))
+    expect ran.stderr == failing.map(name => "berth {name} still fails\n").join("")
+    expect ran.exit_code == checked.exit_code and checked.stderr == ""
+    expect not checked.stdout.contains("WARNING")
+  })
+}
+
+test "the help has an example of a reservation, and of --assign" with scenarios {
+  with_tool(() => {
+    help = run_command("--help").stdout
+    expect help.contains("socket P1a 16A for A1") and help.contains("pontoon --assign dock.marina")
+  })
+}

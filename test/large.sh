@@ -38,3 +38,22 @@ awk 'BEGIN {
   print "pontoon A length 1m {"
   for (i = 0; i < 100000; i++) print "finger F at 0m length 1m {"
 }' | expect_end 2 '-:3:1: a finger belongs in a pontoon, but this one is in finger F, open since line 2'
+
+# crowd BERTHS SOCKETS: every berth reaches every socket, and they all want the same ones.
+crowd() {
+  awk -v berths="$1" -v sockets="$2" 'BEGIN {
+    print "pontoon A length 9999m {"
+    for (s = 0; s < sockets; s++) printf "pedestal P%d at %dm { socket S%d 16A }\n", s, 5000 + s, s
+    for (b = 0; b < berths; b++) printf "berth B%d at %dm cable 9999m accepts 16A\n", b, b
+    print "}"
+  }'
+}
+
+crowd 500 500 | timeout 10 "$PROGRAM" --assign - > assigned
+expect_end 0 'PASS: 500 berths checked, 0 failed' < assigned
+
+# The berths that are left out are the farthest.
+crowd 500 498 | "$PROGRAM" --assign - > assigned 2> failing || [ $? = 1 ]
+[ "$(cat failing)" = "$(printf 'berth B%d still fails\n' 0 1)" ]
+
+marina 200 100 50m | "$PROGRAM" --assign - | expect_end 0 'PASS: 20,000 berths checked, 0 failed'

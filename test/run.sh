@@ -38,6 +38,19 @@ expect_text err 'overboard:1:38: P is at 61m, beyond the end of pontoon A'
 expect_exit 3 sh -c '"$PROGRAM" near > /dev/full'
 expect_text err 'the report is incomplete'
 
+expect_exit 3 sh -c '"$PROGRAM" --assign near > /dev/full'
+expect_text err 'the layout is incomplete'
+
+# --assign keeps a byte-order mark, and a comment that isn't UTF-8.
+odd_bytes() {
+  printf '\357\273\277# K\345re\r'
+  marina 10m
+}
+
+odd_bytes > odd
+expect_exit 0 "$PROGRAM" --assign odd
+odd_bytes | LC_ALL=C sed 's/S 16A/& for B/' | cmp - out
+
 expect_exit 2 "$PROGRAM" missing
 expect_text err 'no such file or folder'
 
