@@ -3,6 +3,7 @@ import ./layout { Layout }
 import ./marina { Berth, Length, Name, Pontoon }
 import ./matching { Offer }
 import ./power
+import ./route
 
 // `for` and this berth's name go before the byte at `offset`.
 data Addition { offset: Size, berth: Name }
@@ -27,12 +28,23 @@ fn additions_to(pontoon: Pontoon) -> List<Addition> {
 
 // The socket that each berth gains, if any.
 fn plan(pontoon: Pontoon) -> List<Offer?> {
+  claim is_possible(result, pontoon)
+  claim every other: List<Offer?> {
+    if is_possible(other, pontoon) { matching.is_no_worse(result, other) }
+  }
+
   matching.best(pontoon.berths.map(berth => offers_to(berth, pontoon)), pontoon.sockets.size)
 }
 
 fn offers_to(berth: Berth, pontoon: Pontoon) -> List<Offer> {
+  claim every offer: Offer { result.has(offer) == may_gain(berth, offer, pontoon) }
+
   var offers = List<Offer>()
   for at, socket in pontoon.sockets {
+    invariant every offer: Offer {
+      offers.has(offer) == (offer.socket < at and would_power(berth, offer, pontoon))
+    }
+
     if socket.reserved_for?.text == berth.name.text { return [] }
     if power.is_in_reach(berth, socket) and power.is_suitable(berth, socket) {
       offers.push(Offer { socket: at, run: Length(power.cable_needed(berth, socket)) })
@@ -76,4 +88,24 @@ fn inserted(contents: [u8], additions: [Addition]) -> List<u8> {
 
   output.extend(contents[done..])
   output
+}
+
+// Each berth gains nothing or a socket that it may, and no two gain the same one.
+spec fn is_possible(choices: [Offer?], pontoon: Pontoon) -> Bool {
+  choices.size == pontoon.berths.size
+    and matching.shares_no_socket(choices)
+    and every at, choice in choices {
+      if choice is some(offer) { may_gain(pontoon.berths[at], offer, pontoon) }
+    }
+}
+
+spec fn may_gain(berth: Berth, offer: Offer, pontoon: Pontoon) -> Bool {
+  power.reservation(berth, pontoon.sockets) is none and would_power(berth, offer, pontoon)
+}
+
+spec fn would_power(berth: Berth, offer: Offer, pontoon: Pontoon) -> Bool {
+  socket = pontoon.sockets.get(offer.socket) else return false
+  socket.reserved_for is none
+    and power.fits(berth, socket)
+    and offer.run == route.distance(berth.place, socket.pedestal.place)
 }

@@ -4,6 +4,9 @@
 // This is the Hungarian method. Each socket has a price, which rises when it's in demand, and each
 // berth holds the socket whose run and price add up to the least. graph's own solvers won't do, as
 // their costs have 32 bits and a run can need 60.
+//
+// The search isn't proved. Its answer is checked against the prices on every call, and an answer
+// that passes is proved to be the best.
 import ./marina { Length }
 
 // A socket that some berth could have, and the cable run to it.
@@ -21,8 +24,17 @@ data Slot { price: Cost = 0, holder: Holder? = none }
 
 // `offers` has a list for each berth. The result has the one that each berth gets, if any.
 pub fn best(offers: [List<Offer>], socket_count: Size) -> List<Offer?> {
+  proved require offer_only(offers, socket_count)
+
+  claim is_allowed(result, offers)
+  claim every other: List<Offer?> {
+    if is_allowed(other, offers) { is_no_worse(result, other) }
+  }
+
   var slots = List.filled(socket_count, Slot {})
   for berth, own in offers {
+    invariant slots.size == socket_count and held_by(slots, offers.size)
+
     if not own.is_empty() { admit(berth, offers, edit slots) }
   }
 
@@ -31,8 +43,46 @@ pub fn best(offers: [List<Offer>], socket_count: Size) -> List<Offer?> {
     if slot.holder is some(holder) { choices[holder.berth] = Offer { socket, run: holder.run } }
   }
 
+  if not is_settled(choices, offers, slots) { panic("the search finds the best choices") }
+  prove every other: List<Offer?> {
+    if is_allowed(other, offers) { is_no_worse(choices, other) }
+  } by {
+    settled_is_best(choices, other, offers, slots.map(slot => slot.price))
+  }
+
   choices
 }
+
+pub spec fn offer_only(offers: [List<Offer>], socket_count: Int) -> Bool {
+  every own in offers { own.all(offer => offer.socket < socket_count) }
+}
+
+// Each berth gets one of its own offers or nothing, and no socket is given out twice.
+pub spec fn is_allowed(choices: [Offer?], offers: [List<Offer>]) -> Bool {
+  choices.size == offers.size and shares_no_socket(choices) and every berth, choice in choices {
+    if choice is some(offer) { offers[berth].has(offer) }
+  }
+}
+
+pub spec fn shares_no_socket(choices: [Offer?]) -> Bool {
+  every berth, choice in choices {
+    if choice is some(offer) {
+      every earlier in 0..berth { choices[earlier]?.socket != offer.socket }
+    }
+  }
+}
+
+// It serves more berths than the other, or as many with no more cable.
+pub spec fn is_no_worse(choices: [Offer?], other: [Offer?]) -> Bool {
+  served(choices) > served(other)
+    or (served(choices) == served(other) and cable(choices) <= cable(other))
+}
+
+spec fn served(choices: [Offer?]) -> Int { choices.count(choice => choice is not none) }
+
+spec fn cable(choices: [Offer?]) -> Int { choices.sum(choice => choice?.run.units else 0) }
+
+// ## The search
 
 // A berth takes a socket, and leaves the one that it had. `cost` is that of the whole chain of
 // moves up to this one.
@@ -44,6 +94,12 @@ data Chain { last_socket: Size?, cost: Cost }
 
 // Fits in one more berth, by the cheapest chain of moves.
 fn admit(newcomer: Size, offers: [List<Offer>], edit slots: [Slot]) {
+  proved require newcomer < offers.size
+    and offer_only(offers, slots.size)
+    and held_by(slots, offers.size)
+
+  claim held_by(slots, offers.size)
+
   (chain, moves) = cheapest_chain(newcomer, offers, slots)
 
   // At these prices, no berth will want to move again.
@@ -55,7 +111,9 @@ fn admit(newcomer: Size, offers: [List<Offer>], edit slots: [Slot]) {
 
   var next = chain.last_socket
   while next is some(socket) {
-    move = moves[socket] else panic("a chain's sockets have all been reached")
+    invariant held_by(slots, offers.size)
+
+    some(some(move)) = moves.get(socket) else panic("a chain's sockets have all been reached")
     slots[socket].holder = move.taker
     next = move.leaves
   }
@@ -63,10 +121,19 @@ fn admit(newcomer: Size, offers: [List<Offer>], edit slots: [Slot]) {
 
 // Dijkstra's search. It also returns the cheapest move that it found to each socket.
 fn cheapest_chain(newcomer: Size, offers: [List<Offer>], slots: [Slot]) -> (Chain, List<Move?>) {
+  proved require newcomer < offers.size
+    and offer_only(offers, slots.size)
+    and held_by(slots, offers.size)
+
+  claim result.1.size == slots.size and made_by(result.1, offers.size)
+
   var chain = Chain { last_socket: none, cost: unserved_cost }
   var moves = List<Move?>.filled(slots.size, none), frontier = List<Size>()
   var mover = newcomer, leaves: Size? = none, spent: Cost = 0, saved: Cost = 0
   loop {
+    invariant mover < offers.size and moves.size == slots.size and made_by(moves, offers.size)
+    invariant every socket in frontier { socket < slots.size }
+
     for offer in offers[mover] {
       cost = spent - saved + offer.run.units + slots[offer.socket].price
       if cost >= (moves[offer.socket]?.cost else chain.cost) { continue }
@@ -103,4 +170,137 @@ fn cost_of(move: Move?) -> Cost {
 
 fn as_cost(amount: i128) -> Cost {
   Cost.of(amount) else panic("nothing is chosen that costs more than going without")
+}
+
+spec fn held_by(slots: [Slot], berth_count: Int) -> Bool {
+  every slot in slots {
+    if slot.holder is some(holder) { holder.berth < berth_count }
+  }
+}
+
+spec fn made_by(moves: [Move?], berth_count: Int) -> Bool {
+  every known in moves {
+    if known is some(move) { move.taker.berth < berth_count }
+  }
+}
+
+// ## The check
+
+// No berth could do better at these prices, and a socket that nobody has costs nothing.
+fn is_settled(choices: [Offer?], offers: [List<Offer>], slots: [Slot]) -> Bool {
+  claim if result {
+    prices = slots.map(slot => slot.price)
+    is_allowed(choices, offers)
+      and are_cheapest(choices, offers, prices)
+      and are_spares_free(choices, prices)
+  }
+
+  if choices.size != offers.size { return false }
+  for berth, choice in choices {
+    if not is_content(berth, choice, offers[berth], slots) { return false }
+  }
+
+  for socket, slot in slots {
+    is_taken = slot.holder is some(holder)
+      and choices.get(holder.berth) is some(some(offer))
+      and offer.socket == socket
+    if slot.price > 0 and not is_taken { return false }
+  }
+
+  true
+}
+
+// The berth holds what it chose, and nothing is cheaper for it, not even going without.
+fn is_content(berth: Size, choice: Offer?, own: [Offer], slots: [Slot]) -> Bool {
+  if own.any(offer => offer.socket >= slots.size) { return false }
+
+  var paid = unserved_cost
+  if choice is some(offer) {
+    if not own.has(offer) or slots[offer.socket].holder?.berth != berth { return false }
+    paid = offer.run.units + slots[offer.socket].price
+  }
+
+  paid <= unserved_cost and own.all(offer => paid <= offer.run.units + slots[offer.socket].price)
+}
+
+// ## Why the check is enough
+
+spec fn are_cheapest(choices: [Offer?], offers: [List<Offer>], prices: [Cost]) -> Bool {
+  choices.size == offers.size and every berth, choice in choices {
+    outlay(choice, prices) <= unserved_cost
+      and every offer in offers[berth] { outlay(choice, prices) <= outlay(offer, prices) }
+  }
+}
+
+spec fn are_spares_free(choices: [Offer?], prices: [Cost]) -> Bool {
+  every socket, price in prices {
+    price == 0 or choices.any(choice => choice?.socket == socket)
+  }
+}
+
+spec fn outlay(choice: Offer?, prices: [Cost]) -> Int {
+  offer = choice else return unserved_cost
+  offer.run.units + price_of(choice, prices)
+}
+
+spec fn price_of(choice: Offer?, prices: [Cost]) -> Int {
+  offer = choice else return 0
+  prices.get(offer.socket) else 0
+}
+
+spec fn prices_paid(choices: [Offer?], prices: [Cost]) -> Int {
+  choices.sum(choice => price_of(choice, prices))
+}
+
+// Runs and prices together come to no more than the other's do, and the prices alone to no less.
+proof fn settled_is_best(
+  choices: [Offer?],
+  other: [Offer?],
+  offers: [List<Offer>],
+  prices: [Cost],
+) {
+  require is_allowed(choices, offers), is_allowed(other, offers), offers.size <= 1 << 56
+  require are_cheapest(choices, offers, prices), are_spares_free(choices, prices)
+
+  claim is_no_worse(choices, other)
+
+  outlays_add_up(choices, other, prices)
+  each_price_is_paid_once(choices, prices)
+  each_price_is_paid_once(other, prices)
+  cable_is_bounded(choices)
+  cable_is_bounded(other)
+}
+
+proof fn outlays_add_up(choices: [Offer?], other: [Offer?], prices: [Cost]) {
+  require choices.size == other.size
+  require every berth, choice in choices { outlay(choice, prices) <= outlay(other[berth], prices) }
+
+  claim cable(choices) + prices_paid(choices, prices) - served(choices) * unserved_cost
+    <= cable(other) + prices_paid(other, prices) - served(other) * unserved_cost
+
+  if choices.size > 0 {
+    outlays_add_up(choices[..choices.size - 1], other[..other.size - 1], prices)
+  }
+}
+
+proof fn each_price_is_paid_once(choices: [Offer?], prices: [Cost]) {
+  require shares_no_socket(choices)
+
+  claim prices_paid(choices, prices) <= prices.sum()
+  claim if are_spares_free(choices, prices) { prices_paid(choices, prices) == prices.sum() }
+
+  if choices.size > 0 {
+    earlier = choices[..choices.size - 1]
+    if choices[choices.size - 1] is some(offer) and offer.socket < prices.size {
+      rest = prices.with_item_at(offer.socket, 0)
+      sum_same(earlier, choice => price_of(choice, prices), choice => price_of(choice, rest))
+      each_price_is_paid_once(earlier, rest)
+    } else {
+      each_price_is_paid_once(earlier, prices)
+    }
+  }
+}
+
+proof fn cable_is_bounded(choices: [Offer?]) {
+  claim 0 <= cable(choices) <= choices.size * marina.max_length.units
 }

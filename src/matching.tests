@@ -81,3 +81,22 @@ test "it does as well as trying every way" (_run: Int) {
 
   expect (offers.size - taken.size, cable) == best_of_all(offers, [])
 }
+
+fn slot(price: Cost, berth: Size) -> Slot { Slot { price, holder: Holder { berth, run: 0 } } }
+
+test "the check refuses choices that could be bettered, or that aren't allowed" {
+  (near, far) = (Offer { socket: 0, run: 1 }, Offer { socket: 1, run: 2 })
+  offers: List<List<Offer>> = [[near, far], [near]]
+  expect is_settled([far, near], offers, [slot(1000, 1), slot(0, 0)])
+
+  // A berth is left out, whatever is said of the prices.
+  price = each(0, unserved_cost - 1000, unserved_cost)
+  expect not is_settled([near, none], offers, [slot(price, 0), Slot { price: each(0, price) }])
+
+  // A socket is shared, or wasn't offered.
+  expect not is_settled([near, near], offers, [slot(0, 0), Slot {}])
+  expect not is_settled([near, far], offers, [slot(0, 0), slot(0, 1)])
+
+  // A shorter run was free.
+  expect not is_settled([far], offers[..1], [Slot { price }, slot(0, 0)])
+}

@@ -24,8 +24,14 @@ pub fn respelled(pontoon: Pontoon) -> Pontoon {
 
 // The berths' names, by their keys.
 fn spellings_of(berths: [Berth]) -> Map<Text, Frozen<Text>> {
+  claim every key: Text { result.get(key) == berth_called(key, berths)?.name.text }
+
   var spellings = Map<Text, Frozen<Text>>()
-  for berth in berths {
+  for at, berth in berths {
+    invariant every key: Text {
+      spellings.get(key) == berth_called(key, berths[..at])?.name.text
+    }
+
     key = unicode.name_key(berth.name.text)
     if not spellings.has(key) { spellings[key] = berth.name.text }
   }
@@ -50,7 +56,15 @@ fn problems_on(pontoon: Pontoon, things: Map<Text, Thing>) -> List<Problem> {
 
   berths = Set.of(pontoon.berths.map(berth => berth.name.text.value))
   var first_sockets = Map<Text, Name>(), found = List<Problem>()
-  for socket in pontoon.sockets {
+  for at, socket in pontoon.sockets {
+    invariant found.is_empty() == are_sound_among(pontoon.sockets[..at], pontoon.berths)
+    invariant if found.is_empty() {
+      every name: Text {
+        first_sockets.has(name)
+          == pontoon.sockets[..at].any(seen => seen.reserved_for?.text.value == name)
+      }
+    }
+
     berth = socket.reserved_for else continue
     if not berths.has(berth.text) {
       found.push(Problem { location: berth.location, message: no_berth(berth, pontoon, things) })
@@ -119,10 +133,13 @@ spec fn are_sound_among(sockets: [Socket], berths: [Berth]) -> Bool {
 // It's the same socket, and if its reservation matches a berth's name, it's spelled as that is.
 spec fn is_respelling(socket: Socket, written: Socket, berths: [Berth]) -> Bool {
   name = written.reserved_for else return socket == written
-  key = unicode.name_key(name.text)
-  match berths.first_where(berth => unicode.name_key(berth.name.text) == key) {
+  match berth_called(unicode.name_key(name.text), berths) {
     some(berth) => socket
       == Socket { ..written, reserved_for: Name { ..name, text: berth.name.text } }
     none => socket == written
   }
+}
+
+spec fn berth_called(key: Text, berths: [Berth]) -> Berth? {
+  berths.first_where(berth => unicode.name_key(berth.name.text) == key)
 }
