@@ -10,6 +10,8 @@ data Addition { offset: Size, berth: Name }
 
 // `text` is the file's contents as they were decoded, and the layout was read from that.
 pub fn reserve(contents: [u8], text: Str, marina_layout: Layout) -> List<u8> {
+  claim any additions: List<Addition> { result == spliced(contents, additions) }
+
   additions = marina_layout.pontoons.flat_map(pontoon => additions_to(pontoon))
   in_order = additions.sorted_by(addition => addition.offset)
   inserted(contents, moved_to_file(in_order, text, contents))
@@ -79,8 +81,13 @@ fn after_next_ascii(bytes: [u8], from: Size) -> Size {
 }
 
 fn inserted(contents: [u8], additions: [Addition]) -> List<u8> {
+  claim result == spliced(contents, additions)
+
   var output = List<u8>(), done: Size = 0
-  for addition in additions {
+  for at, addition in additions {
+    invariant done <= contents.size and output == spliced(contents[..done], additions[..at])
+    invariant done == (additions[..at].last()?.offset else 0)
+
     output.extend(contents.slice(done, addition.offset) else panic("the additions are in order"))
     output.extend(" for {addition.berth.text}")
     done = addition.offset
@@ -108,4 +115,16 @@ spec fn would_power(berth: Berth, offer: Offer, pontoon: Pontoon) -> Bool {
   socket.reserved_for is none
     and power.fits(berth, socket)
     and offer.run == route.distance(berth.place, socket.pedestal.place)
+}
+
+// All of these bytes in order, and nothing else but " for " and a name at each offset.
+spec fn spliced(contents: [u8], additions: [Addition]) -> [u8] {
+  decreases additions.size
+
+  last = additions.last() else return contents
+  if last.offset > contents.size { return contents }
+  spliced(contents[..last.offset], additions[..additions.size - 1])
+    + " for ".bytes
+    + last.berth.text.bytes
+    + contents[last.offset..]
 }

@@ -3,6 +3,7 @@
 import unicode
 import ./marina { Berth, Location, Name, Place, Pontoon, Problem, Socket, in_metres }
 import ./parser
+import ./power
 import ./reservations
 import ./route
 
@@ -150,5 +151,23 @@ pub proof fn runs_stay_on_walkways(
   claim every leg in route.legs(berth.place, socket.pedestal.place) {
     end = leg.finger?.length else pontoon.length
     pontoon.has_walkway(leg.finger) and leg.from <= end and leg.to <= end
+  }
+}
+
+// A socket that's reserved for a berth is the one that it's judged by, and counts for no other.
+pub proof fn reservations_are_kept(
+  marina_layout: Layout,
+  pontoon: Pontoon,
+  berth: Berth,
+  socket: Socket,
+) {
+  require marina_layout.pontoons.has(pontoon), pontoon.sockets.has(socket)
+
+  claim if socket.reserved_for is some(name) {
+    if name.text == berth.name.text {
+      power.reservation(berth, pontoon.sockets) == socket
+    } else {
+      not power.usable(berth, pontoon.sockets).has(socket)
+    }
   }
 }

@@ -8,7 +8,7 @@ import cli
 import io
 import printf
 import ./assign
-import ./layout { Malformed }
+import ./layout { Layout, Malformed }
 import ./survey
 
 // Checks that each berth's cable reaches exactly one suitable socket.
@@ -98,6 +98,29 @@ fn check(file_name: Str, text: Str) -> u8 {
 
 // Returns the exit code.
 fn print_assigned(file_name: Str, contents: [u8]) -> u8 {
+  // All that's printed is this file, with the reservations that its own layout calls for.
+  claim io.write_stdout.calls.size <= 1 and survey.run never called
+  claim before io.write_stdout(output) { assign.reserve returned output }
+  claim before assign.reserve(given, text, found) {
+    given == contents and text == contents.utf8_lossy() and layout.read(text) returned found
+  }
+
+  claim if layout.read(contents.utf8_lossy()) returns _ { io.write_stdout called }
+  claim if io.write_stdout failed _ { result == 3 }
+
+  // The exit code comes from the verdicts on what was printed.
+  claim after io.write_stdout(_) returned _ { name_failures called }
+  claim every name_failures(_) returned code { result == code }
+  claim before name_failures(found) {
+    any io.write_stdout(output) returned _ { layout.read(output.utf8_lossy()) returned found }
+  }
+
+  claim if layout.read(contents.utf8_lossy()) fails malformed {
+    result == 2
+      and io.print_error.calls.size == malformed.problems.size
+      and io.write_stdout never called
+  }
+
   text = contents.utf8_lossy()
   marina_layout = layout.read(text) catch malformed { return refuse(file_name, malformed) }
   output = assign.reserve(contents, text, marina_layout)
@@ -107,6 +130,14 @@ fn print_assigned(file_name: Str, contents: [u8]) -> u8 {
   io.write_stdout(output) catch e {
     return io.report(3, "pontoon: the layout is incomplete: {e}")
   }
+
+  name_failures(assigned)
+}
+
+// Returns the exit code that a check would.
+fn name_failures(assigned: Layout) -> u8 {
+  claim result == if survey.every_berth_passes(assigned) { 0 } else { 1 }
+  claim io.print_error.calls.size == survey.failing_berths(assigned).size
 
   failing = survey.failing_berths(assigned)
   for berth in failing { io.print_error("berth {berth.name.text} still fails") }

@@ -99,6 +99,11 @@ fn survey_pontoon(pontoon: Pontoon, edit users: Users, write: fn([u8]) fails io.
 
 // In the order of the file.
 pub fn failing_berths(marina_layout: Layout) -> List<Berth> {
+  claim result.is_empty() == every_berth_passes(marina_layout)
+  claim result == marina_layout.pontoons.flat_map(pontoon => {
+    pontoon.berths.filter(berth => power.usable(berth, pontoon.sockets).size != 1)
+  })
+
   marina_layout.pontoons.flat_map(pontoon => {
     pontoon.berths.filter(berth => power.judge(berth, pontoon.sockets) is not :powered(_))
   })
