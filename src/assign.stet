@@ -85,6 +85,7 @@ fn inserted(contents: [u8], additions: [Addition]) -> List<u8> {
 
   var output = List<u8>(), done: Size = 0
   for at, addition in additions {
+    // The output is right for the part of the file that's done.
     invariant done <= contents.size and output == spliced(contents[..done], additions[..at])
     invariant done == (additions[..at].last()?.offset else 0)
 

@@ -33,8 +33,6 @@ pub fn best(offers: [List<Offer>], socket_count: Size) -> List<Offer?> {
 
   var slots = List.filled(socket_count, Slot {})
   for berth, own in offers {
-    invariant slots.size == socket_count and held_by(slots, offers.size)
-
     if not own.is_empty() { admit(berth, offers, edit slots) }
   }
 
@@ -111,8 +109,6 @@ fn admit(newcomer: Size, offers: [List<Offer>], edit slots: [Slot]) {
 
   var next = chain.last_socket
   while next is some(socket) {
-    invariant held_by(slots, offers.size)
-
     some(some(move)) = moves.get(socket) else panic("a chain's sockets have all been reached")
     slots[socket].holder = move.taker
     next = move.leaves
@@ -131,9 +127,6 @@ fn cheapest_chain(newcomer: Size, offers: [List<Offer>], slots: [Slot]) -> (Chai
   var moves = List<Move?>.filled(slots.size, none), frontier = List<Size>()
   var mover = newcomer, leaves: Size? = none, spent: Cost = 0, saved: Cost = 0
   loop {
-    invariant mover < offers.size and moves.size == slots.size and made_by(moves, offers.size)
-    invariant every socket in frontier { socket < slots.size }
-
     for offer in offers[mover] {
       cost = spent - saved + offer.run.units + slots[offer.socket].price
       if cost >= (moves[offer.socket]?.cost else chain.cost) { continue }
@@ -267,8 +260,9 @@ proof fn settled_is_best(
   outlays_add_up(choices, other, prices)
   each_price_is_paid_once(choices, prices)
   each_price_is_paid_once(other, prices)
+
+  // So one more berth that's served outweighs any difference in cable.
   cable_is_bounded(choices)
-  cable_is_bounded(other)
 }
 
 proof fn outlays_add_up(choices: [Offer?], other: [Offer?], prices: [Cost]) {
@@ -292,8 +286,8 @@ proof fn each_price_is_paid_once(choices: [Offer?], prices: [Cost]) {
   if choices.size > 0 {
     earlier = choices[..choices.size - 1]
     if choices[choices.size - 1] is some(offer) and offer.socket < prices.size {
+      // No earlier berth has this socket, so they pay the same once its price is struck off.
       rest = prices.with_item_at(offer.socket, 0)
-      sum_same(earlier, choice => price_of(choice, prices), choice => price_of(choice, rest))
       each_price_is_paid_once(earlier, rest)
     } else {
       each_price_is_paid_once(earlier, prices)

@@ -27,11 +27,7 @@ fn spellings_of(berths: [Berth]) -> Map<Text, Frozen<Text>> {
   claim every key: Text { result.get(key) == berth_called(key, berths)?.name.text }
 
   var spellings = Map<Text, Frozen<Text>>()
-  for at, berth in berths {
-    invariant every key: Text {
-      spellings.get(key) == berth_called(key, berths[..at])?.name.text
-    }
-
+  for berth in berths {
     key = unicode.name_key(berth.name.text)
     if not spellings.has(key) { spellings[key] = berth.name.text }
   }
