@@ -25,6 +25,9 @@ pub fn read(text: Str) -> Layout {
 }
 
 fn respelled(pontoons: [Pontoon]) -> List<Pontoon> {
+  claim result.size == pontoons.size
+    and every at, pontoon in pontoons { result[at] == reservations.respelled(pontoon) }
+
   pontoons.map(pontoon => reservations.respelled(pontoon))
 }
 
