@@ -1,7 +1,12 @@
 # Notes
 
 ## Open questions about the spec
-None. The owner has settled the earlier ones as they were built.
+1. Should a berth get its first amperage even if that leaves another berth without power? Say A1
+   accepts `32A, 16A`, A2 accepts only `32A`, and there's one socket of each. The ticket on
+   preferences would give A1 the 32A. Rule 7 says to serve both, and is kept, so A1 gets the 16A.
+2. Who gives way when the berths can't all have their first amperage? The ticket doesn't say.
+   `--assign` takes the fewest steps down their lists in all, and then the least cable. So one berth
+   on its third amperage counts the same as two on their second.
 
 ## Rules that must always hold
 1. A berth without a reservation passes when exactly one unreserved socket of an amperage that it
@@ -19,6 +24,9 @@ None. The owner has settled the earlier ones as they were built.
    whose cable is too short or whose amperage is wrong.
 7. `--assign` only adds reservations. Each one that it adds passes the check, and no other choice
    would serve more berths.
+8. `--assign` never gives my berth one amperage while it leaves a socket of an earlier one
+   unreserved within my cable's reach.
+9. The order of my berth's amperages never changes the verdict of a check.
 
 ## Other rules
 - A cable that's exactly as long as the run reaches. Nothing is allowed for slack, or for the width
@@ -47,6 +55,10 @@ None. The owner has settled the earlier ones as they were built.
 - A length or a position above 10^15 metres is refused, as is an amperage that doesn't fit in 63
   bits, so that the arithmetic is always exact.
 - There's no largest pontoon, and no longest name.
+- `--assign` reads `accepts` as an order of preference, which comes after serving the most berths
+  and before the least cable. It never moves a reservation to an earlier amperage.
+- A step down a berth's list only counts if it passes an amperage that the berth reaches on a socket
+  that's unreserved in the input. So listing one that it can't have, or one twice, changes nothing.
 - `--assign` keeps a byte-order mark, and any bytes in a comment that aren't UTF-8.
 - If its reader goes away, `--assign` exits with 3, as for any output that it can't write. It then
   doesn't list the berths that still fail.
