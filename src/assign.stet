@@ -49,7 +49,7 @@ fn offers_to(berth: Berth, pontoon: Pontoon) -> List<Offer> {
 
     if socket.reserved_for?.text == berth.name.text { return [] }
     if power.is_in_reach(berth, socket) and power.is_suitable(berth, socket) {
-      offers.push(Offer { socket: at, run: Length(power.cable_needed(berth, socket)) })
+      offers.push(Offer { socket: at, rank: 0, run: Length(power.cable_needed(berth, socket)) })
     }
   }
 
@@ -115,6 +115,7 @@ spec fn would_power(berth: Berth, offer: Offer, pontoon: Pontoon) -> Bool {
   socket = pontoon.sockets.get(offer.socket) else return false
   socket.reserved_for is none
     and power.fits(berth, socket)
+    and offer.rank == 0
     and offer.run == route.distance(berth.place, socket.pedestal.place)
 }
 

@@ -1,26 +1,51 @@
-// Shares out sockets among berths: to as many as possible, and then with the least cable. Both are
-// known here only by their indexes.
+// Shares out sockets among berths: to as many as possible, then as they prefer, and then with the
+// least cable. Both are known here only by their indexes.
 //
 // This is the Hungarian method. Each socket has a price, which rises when it's in demand, and each
-// berth holds the socket whose run and price add up to the least. graph's own solvers won't do, as
+// berth holds the socket whose cost and price add up to the least. graph's own solvers won't do, as
 // their costs have 32 bits and a run can need 60.
 //
 // The search isn't proved. Its answer is checked against the prices on every call, and an answer
 // that passes is proved to be the best.
 import ./marina { Length }
 
-// A socket that some berth could have, and the cable run to it.
-pub data Offer { socket: Size, run: Length }
+// A socket that some berth could have, and the cable run to it. `rank` is how many steps down its
+// list of preferences the berth has to go, so 0 is the best.
+pub data Offer { socket: Size, rank: Size, run: Length }
 
-// In millimetres, like the runs. It's more than 2^56 of the longest runs come to, so no saving of
-// cable is worth leaving a berth out.
-const unserved_cost: i128 = 1 << 116
+// Berths that go without, ranks, and millimetres of cable. Costs compare in that order, so no
+// saving in one part makes up for a loss in an earlier one. Weighted to do that, they'd overflow an
+// i128.
+data Cost { unserved: Int = 0, ranks: Int = 0, cable: i128 = 0 }
 
-type Cost = i128 where 0 <= it <= unserved_cost
+Cost is Ordered
 
-data Holder { berth: Size, run: Length }
+const nothing = Cost {}
+const unserved_cost = Cost { unserved: 1 }
 
-data Slot { price: Cost = 0, holder: Holder? = none }
+fn Offer.cost(self) -> Cost { Cost { ranks: @rank, cable: @run.units } }
+
+fn Cost.plus(self, other: Cost) -> Cost {
+  Cost {
+    unserved: @unserved.checked_add(other.unserved) else too_large(),
+    ranks: @ranks.checked_add(other.ranks) else too_large(),
+    cable: @cable.checked_add(other.cable) else too_large(),
+  }
+}
+
+fn Cost.minus(self, other: Cost) -> Cost {
+  Cost {
+    unserved: @unserved.checked_sub(other.unserved) else too_large(),
+    ranks: @ranks.checked_sub(other.ranks) else too_large(),
+    cable: @cable.checked_sub(other.cable) else too_large(),
+  }
+}
+
+fn too_large() -> never { panic("a cost adds up only offers that fit in memory") }
+
+data Holder { berth: Size, offer: Offer }
+
+data Slot { price: Cost = nothing, holder: Holder? = none }
 
 // `offers` has a list for each berth. The result has the one that each berth gets, if any.
 pub fn best(offers: [List<Offer>], socket_count: Size) -> List<Offer?> {
@@ -37,8 +62,8 @@ pub fn best(offers: [List<Offer>], socket_count: Size) -> List<Offer?> {
   }
 
   var choices = List<Offer?>.filled(offers.size, none)
-  for socket, slot in slots {
-    if slot.holder is some(holder) { choices[holder.berth] = Offer { socket, run: holder.run } }
+  for slot in slots {
+    if slot.holder is some(holder) { choices[holder.berth] = holder.offer }
   }
 
   if not is_settled(choices, offers, slots) { panic("the search finds the best choices") }
@@ -70,13 +95,17 @@ pub spec fn shares_no_socket(choices: [Offer?]) -> Bool {
   }
 }
 
-// It serves more berths than the other, or as many with no more cable.
+// It serves more berths than the other, or as many with lower ranks in all, or else with the same
+// and no more cable.
 pub spec fn is_no_worse(choices: [Offer?], other: [Offer?]) -> Bool {
-  served(choices) > served(other)
-    or (served(choices) == served(other) and cable(choices) <= cable(other))
+  if served(choices) != served(other) { return served(choices) > served(other) }
+  if ranks(choices) != ranks(other) { return ranks(choices) < ranks(other) }
+  cable(choices) <= cable(other)
 }
 
 spec fn served(choices: [Offer?]) -> Int { choices.count(choice => choice is not none) }
+
+spec fn ranks(choices: [Offer?]) -> Int { choices.sum(choice => choice?.rank else 0) }
 
 spec fn cable(choices: [Offer?]) -> Int { choices.sum(choice => choice?.run.units else 0) }
 
@@ -103,7 +132,7 @@ fn admit(newcomer: Size, offers: [List<Offer>], edit slots: [Slot]) {
   // At these prices, no berth will want to move again.
   for socket, known in moves {
     if known is some(move) and move.cost < chain.cost {
-      slots[socket].price = as_cost(slots[socket].price + chain.cost - move.cost)
+      slots[socket].price = slots[socket].price.plus(chain.cost).minus(move.cost)
     }
   }
 
@@ -125,14 +154,14 @@ fn cheapest_chain(newcomer: Size, offers: [List<Offer>], slots: [Slot]) -> (Chai
 
   var chain = Chain { last_socket: none, cost: unserved_cost }
   var moves = List<Move?>.filled(slots.size, none), frontier = List<Size>()
-  var mover = newcomer, leaves: Size? = none, spent: Cost = 0, saved: Cost = 0
+  var mover = newcomer, leaves: Size? = none
+  var so_far = nothing  // What the chain costs, once the mover has given up its socket.
   loop {
     for offer in offers[mover] {
-      cost = spent - saved + offer.run.units + slots[offer.socket].price
+      cost = so_far.plus(offer.cost()).plus(slots[offer.socket].price)
       if cost >= (moves[offer.socket]?.cost else chain.cost) { continue }
       if moves[offer.socket] is none { frontier.push(offer.socket) }
-      taker = Holder { berth: mover, run: offer.run }
-      moves[offer.socket] = Move { taker, leaves, cost: as_cost(cost) }
+      moves[offer.socket] = Move { taker: Holder { berth: mover, offer }, leaves, cost }
     }
 
     // Of equally cheap sockets, a free one ends the search soonest.
@@ -147,11 +176,9 @@ fn cheapest_chain(newcomer: Size, offers: [List<Offer>], slots: [Slot]) -> (Chai
     holder = slots[socket].holder else return (Chain { last_socket: socket, cost: spent }, moves)
     mover = holder.berth
     leaves = socket
-    saved = as_cost(holder.run.units + slots[socket].price)
-    without = spent - saved + unserved_cost
-    if without < chain.cost {
-      chain = Chain { last_socket: socket, cost: as_cost(without) }
-    }
+    so_far = spent.minus(holder.offer.cost()).minus(slots[socket].price)
+    without = so_far.plus(unserved_cost)
+    if without < chain.cost { chain = Chain { last_socket: socket, cost: without } }
   }
 
   (chain, moves)
@@ -159,10 +186,6 @@ fn cheapest_chain(newcomer: Size, offers: [List<Offer>], slots: [Slot]) -> (Chai
 
 fn cost_of(move: Move?) -> Cost {
   move?.cost else panic("the frontier's sockets have been reached")
-}
-
-fn as_cost(amount: i128) -> Cost {
-  Cost.of(amount) else panic("nothing is chosen that costs more than going without")
 }
 
 spec fn held_by(slots: [Slot], berth_count: Int) -> Bool {
@@ -179,13 +202,14 @@ spec fn made_by(moves: [Move?], berth_count: Int) -> Bool {
 
 // ## The check
 
-// No berth could do better at these prices, and a socket that nobody has costs nothing.
+// No berth could do better at these prices, none is negative, and a socket that nobody has is free.
 fn is_settled(choices: [Offer?], offers: [List<Offer>], slots: [Slot]) -> Bool {
   claim if result {
     prices = slots.map(slot => slot.price)
     is_allowed(choices, offers)
       and are_cheapest(choices, offers, prices)
       and are_spares_free(choices, prices)
+      and prices.all(price => price >= nothing)
   }
 
   if choices.size != offers.size { return false }
@@ -197,7 +221,7 @@ fn is_settled(choices: [Offer?], offers: [List<Offer>], slots: [Slot]) -> Bool {
     is_taken = slot.holder is some(holder)
       and choices.get(holder.berth) is some(some(offer))
       and offer.socket == socket
-    if slot.price > 0 and not is_taken { return false }
+    if slot.price < nothing or (slot.price > nothing and not is_taken) { return false }
   }
 
   true
@@ -210,67 +234,101 @@ fn is_content(berth: Size, choice: Offer?, own: [Offer], slots: [Slot]) -> Bool 
   var paid = unserved_cost
   if choice is some(offer) {
     if not own.has(offer) or slots[offer.socket].holder?.berth != berth { return false }
-    paid = offer.run.units + slots[offer.socket].price
+    paid = offer.cost().plus(slots[offer.socket].price)
   }
 
-  paid <= unserved_cost and own.all(offer => paid <= offer.run.units + slots[offer.socket].price)
+  paid <= unserved_cost and own.all(offer => paid <= offer.cost().plus(slots[offer.socket].price))
 }
 
 // ## Why the check is enough
 
+// A Cost whose parts have no limit.
+spec data Total { unserved: Int, ranks: Int, cable: Int }
+
+spec fn exact(cost: Cost) -> Total {
+  Total { unserved: cost.unserved, ranks: cost.ranks, cable: cost.cable }
+}
+
+spec fn both(a: Total, b: Total) -> Total {
+  Total { unserved: a.unserved + b.unserved, ranks: a.ranks + b.ranks, cable: a.cable + b.cable }
+}
+
+spec fn is_at_most(a: Total, b: Total) -> Bool {
+  if a.unserved != b.unserved { return a.unserved < b.unserved }
+  if a.ranks != b.ranks { return a.ranks < b.ranks }
+  a.cable <= b.cable
+}
+
 spec fn are_cheapest(choices: [Offer?], offers: [List<Offer>], prices: [Cost]) -> Bool {
   choices.size == offers.size and every berth, choice in choices {
-    outlay(choice, prices) <= unserved_cost
-      and every offer in offers[berth] { outlay(choice, prices) <= outlay(offer, prices) }
+    is_at_most(outlay(choice, prices), outlay(none, prices))
+      and every offer in offers[berth] { is_at_most(outlay(choice, prices), outlay(offer, prices)) }
   }
 }
 
 spec fn are_spares_free(choices: [Offer?], prices: [Cost]) -> Bool {
   every socket, price in prices {
-    price == 0 or choices.any(choice => choice?.socket == socket)
+    price == nothing or choices.any(choice => choice?.socket == socket)
   }
 }
 
-spec fn outlay(choice: Offer?, prices: [Cost]) -> Int {
-  offer = choice else return unserved_cost
-  offer.run.units + price_of(choice, prices)
+spec fn outlay(choice: Offer?, prices: [Cost]) -> Total {
+  offer = choice else return exact(unserved_cost)
+  both(exact(offer.cost()), exact(price_of(choice, prices)))
 }
 
-spec fn price_of(choice: Offer?, prices: [Cost]) -> Int {
-  offer = choice else return 0
-  prices.get(offer.socket) else 0
+spec fn price_of(choice: Offer?, prices: [Cost]) -> Cost {
+  offer = choice else return nothing
+  prices.get(offer.socket) else nothing
 }
 
-spec fn prices_paid(choices: [Offer?], prices: [Cost]) -> Int {
-  choices.sum(choice => price_of(choice, prices))
+spec fn prices_paid(choices: [Offer?], prices: [Cost]) -> Total {
+  Total {
+    unserved: choices.sum(choice => price_of(choice, prices).unserved),
+    ranks: choices.sum(choice => price_of(choice, prices).ranks),
+    cable: choices.sum(choice => price_of(choice, prices).cable),
+  }
 }
 
-// Runs and prices together come to no more than the other's do, and the prices alone to no less.
+spec fn all_prices(prices: [Cost]) -> Total {
+  Total {
+    unserved: prices.sum(price => price.unserved),
+    ranks: prices.sum(price => price.ranks),
+    cable: prices.sum(price => price.cable),
+  }
+}
+
+spec fn all_outlays(choices: [Offer?], prices: [Cost]) -> Total {
+  unserved = choices.size - served(choices)
+  costs = Total { unserved, ranks: ranks(choices), cable: cable(choices) }
+  both(costs, prices_paid(choices, prices))
+}
+
+// Costs and prices together come to no more than the other's do, and the prices alone to no less.
 proof fn settled_is_best(
   choices: [Offer?],
   other: [Offer?],
   offers: [List<Offer>],
   prices: [Cost],
 ) {
-  require is_allowed(choices, offers), is_allowed(other, offers), offers.size <= 1 << 56
+  require is_allowed(choices, offers), is_allowed(other, offers)
   require are_cheapest(choices, offers, prices), are_spares_free(choices, prices)
+  require prices.all(price => price >= nothing)
 
   claim is_no_worse(choices, other)
 
   outlays_add_up(choices, other, prices)
   each_price_is_paid_once(choices, prices)
   each_price_is_paid_once(other, prices)
-
-  // So one more berth that's served outweighs any difference in cable.
-  cable_is_bounded(choices)
 }
 
 proof fn outlays_add_up(choices: [Offer?], other: [Offer?], prices: [Cost]) {
   require choices.size == other.size
-  require every berth, choice in choices { outlay(choice, prices) <= outlay(other[berth], prices) }
+  require every berth, choice in choices {
+    is_at_most(outlay(choice, prices), outlay(other[berth], prices))
+  }
 
-  claim cable(choices) + prices_paid(choices, prices) - served(choices) * unserved_cost
-    <= cable(other) + prices_paid(other, prices) - served(other) * unserved_cost
+  claim is_at_most(all_outlays(choices, prices), all_outlays(other, prices))
 
   if choices.size > 0 {
     outlays_add_up(choices[..choices.size - 1], other[..other.size - 1], prices)
@@ -278,23 +336,19 @@ proof fn outlays_add_up(choices: [Offer?], other: [Offer?], prices: [Cost]) {
 }
 
 proof fn each_price_is_paid_once(choices: [Offer?], prices: [Cost]) {
-  require shares_no_socket(choices)
+  require shares_no_socket(choices), prices.all(price => price >= nothing)
 
-  claim prices_paid(choices, prices) <= prices.sum()
-  claim if are_spares_free(choices, prices) { prices_paid(choices, prices) == prices.sum() }
+  claim is_at_most(prices_paid(choices, prices), all_prices(prices))
+  claim if are_spares_free(choices, prices) { prices_paid(choices, prices) == all_prices(prices) }
 
   if choices.size > 0 {
     earlier = choices[..choices.size - 1]
     if choices[choices.size - 1] is some(offer) and offer.socket < prices.size {
       // No earlier berth has this socket, so they pay the same once its price is struck off.
-      rest = prices.with_item_at(offer.socket, 0)
+      rest = prices.with_item_at(offer.socket, nothing)
       each_price_is_paid_once(earlier, rest)
     } else {
       each_price_is_paid_once(earlier, prices)
     }
   }
-}
-
-proof fn cable_is_bounded(choices: [Offer?]) {
-  claim 0 <= cable(choices) <= choices.size * marina.max_length.units
 }
