@@ -1,6 +1,6 @@
 // Adds reservations to a layout file.
 import ./layout { Layout }
-import ./marina { Berth, Length, Name, Pontoon }
+import ./marina { Amperage, Berth, Length, Name, Pontoon, Socket }
 import ./matching { Offer }
 import ./power
 import ./route
@@ -41,19 +41,43 @@ fn plan(pontoon: Pontoon) -> List<Offer?> {
 fn offers_to(berth: Berth, pontoon: Pontoon) -> List<Offer> {
   claim every offer: Offer { result.has(offer) == may_gain(berth, offer, pontoon) }
 
-  var offers = List<Offer>()
+  open = open_sockets(berth, pontoon)
+  preferred = in_order_of(berth.accepts, Set.of(open.map(at => pontoon.sockets[at].amperage)))
+  open.map(at => {
+    socket = pontoon.sockets[at]
+    rank = preferred.find(socket.amperage) else panic("the berth accepts each of these")
+    Offer { socket: at, rank, run: Length(power.cable_needed(berth, socket)) }
+  })
+}
+
+// The indexes of the sockets that this berth could gain.
+fn open_sockets(berth: Berth, pontoon: Pontoon) -> List<Size> {
+  claim every index: Size {
+    result.has(index)
+      == (power.reservation(berth, pontoon.sockets) is none and is_open_at(index, berth, pontoon))
+  }
+
+  var open = List<Size>()
   for at, socket in pontoon.sockets {
-    invariant every offer: Offer {
-      offers.has(offer) == (offer.socket < at and would_power(berth, offer, pontoon))
+    invariant every index: Size {
+      open.has(index) == (index < at and is_open_at(index, berth, pontoon))
     }
 
     if socket.reserved_for?.text == berth.name.text { return [] }
-    if power.is_in_reach(berth, socket) and power.is_suitable(berth, socket) {
-      offers.push(Offer { socket: at, rank: 0, run: Length(power.cable_needed(berth, socket)) })
-    }
+    if power.is_in_reach(berth, socket) and power.is_suitable(berth, socket) { open.push(at) }
   }
 
-  offers
+  open
+}
+
+// The amperages on offer, each once, in the order in which they're first listed.
+fn in_order_of(listed: [Amperage], on_offer: Set<Amperage>) -> List<Amperage> {
+  var preferred = List<Amperage>()
+  for amperage in listed {
+    if on_offer.has(amperage) { preferred.push_unique(amperage) }
+  }
+
+  preferred
 }
 
 // Turns offsets in the text into offsets in the file. They differ after a comment that isn't UTF-8.
@@ -113,10 +137,32 @@ spec fn may_gain(berth: Berth, offer: Offer, pontoon: Pontoon) -> Bool {
 
 spec fn would_power(berth: Berth, offer: Offer, pontoon: Pontoon) -> Bool {
   socket = pontoon.sockets.get(offer.socket) else return false
-  socket.reserved_for is none
-    and power.fits(berth, socket)
-    and offer.rank == 0
+  is_open(socket, berth)
+    and offer.rank == steps_down(socket.amperage, berth, pontoon)
     and offer.run == route.distance(berth.place, socket.pedestal.place)
+}
+
+spec fn is_open(socket: Socket, berth: Berth) -> Bool {
+  socket.reserved_for is none and power.fits(berth, socket)
+}
+
+spec fn is_open_at(index: Size, berth: Berth, pontoon: Pontoon) -> Bool {
+  pontoon.sockets.get(index) is some(socket) and is_open(socket, berth)
+}
+
+// How many different amperages the berth lists before this one, and has an open socket for.
+spec fn steps_down(amperage: Amperage, berth: Berth, pontoon: Pontoon) -> Int {
+  range_list(0, first_listed(amperage, berth)).count(at => is_step(at, berth, pontoon))
+}
+
+spec fn is_step(at: Int, berth: Berth, pontoon: Pontoon) -> Bool {
+  amperage = berth.accepts.get(at) else return false
+  first_listed(amperage, berth) == at
+    and pontoon.sockets.any(socket => socket.amperage == amperage and is_open(socket, berth))
+}
+
+spec fn first_listed(amperage: Amperage, berth: Berth) -> Int {
+  berth.accepts.find(amperage) else berth.accepts.size
 }
 
 // All of these bytes in order, and nothing else but " for " and a name at each offset.

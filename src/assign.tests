@@ -23,6 +23,30 @@ test "a name is added as its berth spells it, even if it's `for`" {
     == with_sockets("socket S 016A for {name}#\n", berth).bytes
 }
 
+test "a berth gives up its first amperage if another would go without" {
+  berths = "berth B at 0m cable 1m accepts 32A, 16A berth C at 1m cable 1m accepts 32A"
+  expect reserved(with_sockets("socket S 32A socket T 16A", berths))
+    == with_sockets("socket S 32A for C socket T 16A for B", berths).bytes
+}
+
+test "an amperage that's repeated, or that a berth can't have, doesn't sway who gives way" {
+  // Only the cable decides, so the berth at 0m gets the 32A. There's no 125A, and the 63A is taken.
+  odd = each("32A, 32A, 16A", "32A, 63A, 16A", "32A, 125A, 16A", "63A, 125A, 32A, 16A, 32A")
+  (near, far) = each((odd, "32A, 16A"), ("32A, 16A", odd))
+  rest = """
+    berth B at 0m cable 9m accepts {near} berth C at 9m cable 9m accepts {far}
+    berth D at 0m cable 9m accepts 63A pedestal Q at 9m \{ socket T 16A socket U 63A for D }
+    """
+  expect reserved(with_sockets("socket S 32A", rest))
+    == with_sockets("socket S 32A for B", rest.replace("T 16A", "T 16A for C")).bytes
+}
+
+test "with one socket for two berths, an amperage that isn't there doesn't count against one" {
+  berths = "berth B at 1m cable 1m accepts 16A berth C at 0m cable 1m accepts 32A, 16A"
+  expect reserved(with_sockets("socket S 16A", berths))
+    == with_sockets("socket S 16A for C", berths).bytes
+}
+
 fn among_comments(comment: [u8], first: Str, second: Str) -> List<u8> {
   concat([
     "\u{feff}pontoon Å length 9m \{ pedestal P at 0m \{ #",

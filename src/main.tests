@@ -335,6 +335,117 @@ test "--assign keeps a reservation, and names the berth that's left out" with sc
   })
 }
 
+test "--assign gives each berth the amperage that it lists first, whatever its size"
+    with scenarios {
+  input = """
+    pontoon A length 60m \{
+      pedestal P1 at 10m \{ socket P1a 16A socket P1b 32A }
+      pedestal P2 at 50m \{ socket P2a 32A socket P2b 16A }
+      berth A1 at 12m cable 10m accepts 32A, 16A
+      berth A2 at 48m cable 10m accepts 16A, 32A
+    }
+
+    """
+  stdout = input.replace("P1b 32A", "P1b 32A for A1").replace("P2b 16A", "P2b 16A for A2")
+  with_tool(() => {
+    expect run_command("--assign -", input: input) == CommandResult { stdout }
+  })
+}
+
+test "--assign prefers the first amperage to a nearer socket" with scenarios {
+  input = """
+    pontoon A length 30m \{
+      pedestal P1 at 20m \{ socket P1a 32A }
+      finger F1 at 10m length 8m \{
+        pedestal P2 at 5m \{ socket P2a 16A }
+        berth A1 at 5m cable 15m accepts 32A, 16A
+      }
+    }
+
+    """
+  stdout = input.replace("P1a 32A", "P1a 32A for A1")
+  with_tool(() => {
+    expect run_command("--assign -", input: input) == CommandResult { stdout }
+  })
+}
+
+test "--assign goes on to the next amperage if the first is just out of reach" with scenarios {
+  input = """
+    pontoon A length 30m \{
+      finger F1 at 10m length 8m \{ berth A1 at 6m cable 15.999m accepts 63A, 32A, 16A }
+      finger F2 at 14m length 8m \{ pedestal P1 at 6m \{ socket P1a 63A } }
+      pedestal P2 at 10m \{ socket P2a 16A }
+      pedestal P3 at 2m \{ socket P3a 32A }
+    }
+
+    """
+  stdout = input.replace("P3a 32A", "P3a 32A for A1")
+  with_tool(() => {
+    expect run_command("--assign -", input: input) == CommandResult { stdout }
+  })
+}
+
+test "--assign moves no reservation for the sake of an earlier amperage" with scenarios {
+  input = """
+    pontoon A length 60m \{
+      pedestal P1 at 10m \{ socket P1a 32A for A2 socket P1b 16A }
+      pedestal P2 at 50m \{ socket P2a 32A socket P2b 16A for A3 }
+      berth A1 at 9m cable 10m accepts 32A, 16A
+      berth A2 at 14m cable 10m accepts 32A
+      berth A3 at 52m cable 10m accepts 32A, 16A
+    }
+
+    """
+  stdout = input.replace("P1b 16A", "P1b 16A for A1")
+  with_tool(() => {
+    expect run_command("--assign -", input: input) == CommandResult { stdout }
+  })
+}
+
+test "--assign counts an amperage where it's first listed, and then takes the least cable"
+    with scenarios {
+  input = """
+    pontoon A length 60m \{
+      pedestal P1 at 10m \{ socket P1a 32A }
+      pedestal P2 at 13m \{ socket P2a 16A }
+      pedestal P3 at 20m \{ socket P3a 32A }
+      berth A1 at 14m cable 20m accepts 32A, 16A, 32A
+      berth A2 at 8m cable 20m accepts 32A, 16A
+      berth A3 at 58m cable 20m accepts 32A, 16A
+    }
+
+    """
+  stdout = input.replace("P1a 32A", "P1a 32A for A2").replace("P3a 32A", "P3a 32A for A1")
+  with_tool(() => {
+    expect run_command("--assign -", input: input)
+      == CommandResult { exit_code: 1, stdout, stderr: "berth A3 still fails\n" }
+  })
+}
+
+test "a check doesn't choose between a berth's amperages" with scenarios {
+  input = """
+    pontoon A length 30m \{
+      pedestal P1 at 10m \{ socket P1a 16A socket P1b 32A }
+      berth A1 at 12m cable 10m accepts 32A, 16A
+    }
+
+    """
+  stdout = """
+    FAIL berth A1: 2 suitable sockets are in reach
+      at 12m on pontoon A, with 10m of cable, accepts 32A or 16A
+      candidate: P1a (16A, pedestal P1), 2m away, 8m to spare
+        2m along pontoon A, from 12m to 10m
+      candidate: P1b (32A, pedestal P1), 2m away, 8m to spare
+        2m along pontoon A, from 12m to 10m
+    
+    FAIL: 1 berth checked, 1 failed
+
+    """
+  with_tool(() => {
+    expect run_command("-", input: input) == CommandResult { exit_code: 1, stdout }
+  })
+}
+
 test "--assign refuses a file just as a check does" with scenarios {
   twice = """
     pontoon A length 20m \{
@@ -379,5 +490,11 @@ test "the help has an example of a reservation, and of --assign" with scenarios 
   with_tool(() => {
     help = run_command("--help").stdout
     expect help.contains("socket P1a 16A for A1") and help.contains("pontoon --assign dock.marina")
+  })
+}
+
+test "the help says what the order of a berth's amperages means" with scenarios {
+  with_tool(() => {
+    expect run_command("--help").stdout.contains("order of preference")
   })
 }

@@ -159,8 +159,9 @@ fn warnings(powered: [Plug]) -> Text {
 
 // ## Assigning
 
-// How many berths some new reservations serve, and the millimetres of cable that they take.
-pub data Score { served: Int, cable: i128 }
+// How many berths some new reservations serve, how many better amperages those berths pass over,
+// and the millimetres of cable that they take.
+pub data Score { served: Int, passed_over: Int, cable: i128 }
 
 // The sockets that could be reserved for a berth.
 fn choices_for(berth: Berth, pontoon: Pontoon, step: Length) -> List<Reach> {
@@ -169,39 +170,57 @@ fn choices_for(berth: Berth, pontoon: Pontoon, step: Length) -> List<Reach> {
     .filter(reach => reach.is_suitable and reach.needed <= berth.cable)
 }
 
+// The amperages that the berth could have had, and lists before that of the socket that it gets.
+fn better_than(got: Reach, berth: Berth, choices: [Reach]) -> Set<Int> {
+  var better = Set<Int>()
+  for amperage in berth.accepts {
+    if amperage == got.socket.amperage { break }
+    if choices.any(choice => choice.socket.amperage == amperage) { _ = better.add(amperage) }
+  }
+
+  better
+}
+
 // It's none if one of them isn't allowed.
 pub fn score(added: [Plug], pontoon: Pontoon, step: Length) -> Score? {
-  var cable: i128 = 0
+  var passed_over = 0, cable: i128 = 0
   for plug in added {
     berth = try pontoon.berths.first_where(berth => berth.name.text.value == plug.berth)
     choices = choices_for(berth, pontoon, step)
-    cable += (try choices.first_where(
-      reach => reach.socket.name.text.value == plug.socket
-    )).needed.units
+    got = try choices.first_where(reach => reach.socket.name.text.value == plug.socket)
+    passed_over += better_than(got, berth, choices).size
+    cable += got.needed.units
   }
 
-  Score { served: added.size, cable }
+  Score { served: added.size, passed_over, cable }
 }
 
-// Goes through the sockets, and keeps the least cable for every set of berths that they can serve.
+// Goes through the sockets, and keeps the fewest amperages passed over, and then the least cable,
+// for every set of berths that they can serve.
 pub fn best_score(pontoon: Pontoon, step: Length) -> Score {
   choices = pontoon.berths.map(berth => choices_for(berth, pontoon, step))
-  var least = Map<List<Bool>, i128>()
-  least[List.filled(choices.size, false)] = 0
+  var least = Map<List<Bool>, (Int, i128)>()
+  least[List.filled(choices.size, false)] = (0, 0)
   for socket in pontoon.sockets {
     before = copy least
     for berth, own in choices {
       reach = own.first_where(choice => choice.socket == socket) else continue
-      for is_served, cable in before {
+      passed_over = better_than(reach, pontoon.berths[berth], own).size
+      for is_served, so_far in before {
         if is_served[berth] { continue }
         var with_berth = copy is_served
         with_berth[berth] = true
-        total = cable + reach.needed.units
-        least[with_berth] = min(least.get(with_berth) else total, total)
+        total = (so_far.0 + passed_over, so_far.1 + reach.needed.units)
+        if least.get(with_berth) is some(known) and known <= total { continue }
+        least[with_berth] = total
       }
     }
   }
 
-  scores = least.map((is_served, cable) => Score { served: is_served.count(is_in => is_in), cable })
-  scores.min_by(found => (-found.served, found.cable)) else panic("serving nobody is a way")
+  scores = least.map((is_served, total) => {
+    Score { served: is_served.count(is_in => is_in), passed_over: total.0, cable: total.1 }
+  })
+
+  scores.min_by(found => (-found.served, found.passed_over, found.cable))
+    else panic("serving nobody is a way")
 }
