@@ -14,8 +14,7 @@ import ./marina { Length }
 pub data Offer { socket: Size, rank: Size, run: Length }
 
 // Berths that go without, ranks, and millimetres of cable. Costs compare in that order, so no
-// saving in one part makes up for a loss in an earlier one. Weighted to do that, they'd overflow an
-// i128.
+// saving in one part makes up for a loss in an earlier one. A weighted sum could overflow an i128.
 data Cost { unserved: Int = 0, ranks: Int = 0, cable: i128 = 0 }
 
 Cost is Ordered
@@ -154,26 +153,36 @@ fn cheapest_chain(newcomer: Size, offers: [List<Offer>], slots: [Slot]) -> (Chai
 
   var chain = Chain { last_socket: none, cost: unserved_cost }
   var moves = List<Move?>.filled(slots.size, none), frontier = List<Size>()
+  var is_passed = List.filled(slots.size, false)  // No cheaper move to these can turn up.
   var mover = newcomer, leaves: Size? = none
   var so_far = nothing  // What the chain costs, once the mover has given up its socket.
   loop {
     for offer in offers[mover] {
+      if is_passed[offer.socket] { continue }
       cost = so_far.plus(offer.cost()).plus(slots[offer.socket].price)
-      if cost >= (moves[offer.socket]?.cost else chain.cost) { continue }
-      if moves[offer.socket] is none { frontier.push(offer.socket) }
+      if moves[offer.socket] is some(known) and cost >= known.cost { continue }
+      if cost > chain.cost { continue }
+      if slots[offer.socket].holder is none {
+        // A free socket ends a chain. Of those that are equally cheap, the first is taken.
+        if cost == chain.cost and chain.last_socket is some(last) and last < offer.socket {
+          continue
+        }
+
+        chain = Chain { last_socket: offer.socket, cost }
+      } else if moves[offer.socket] is none {
+        frontier.push(offer.socket)
+      }
+
       moves[offer.socket] = Move { taker: Holder { berth: mover, offer }, leaves, cost }
     }
 
-    // Of equally cheap sockets, a free one ends the search soonest.
-    at = frontier.find_min_by(socket => {
-      (cost_of(moves[socket]), slots[socket].holder is not none, socket)
-    }) else break
-
+    at = frontier.find_min_by(socket => (cost_of(moves[socket]), socket)) else break
     socket = frontier.swap_remove(at)
     spent = cost_of(moves[socket])
     if spent >= chain.cost { break }
 
-    holder = slots[socket].holder else return (Chain { last_socket: socket, cost: spent }, moves)
+    is_passed[socket] = true
+    holder = slots[socket].holder else panic("the frontier's sockets are held")
     mover = holder.berth
     leaves = socket
     so_far = spent.minus(holder.offer.cost()).minus(slots[socket].price)
