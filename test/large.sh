@@ -56,4 +56,22 @@ expect_end 0 'PASS: 500 berths checked, 0 failed' < assigned
 crowd 500 498 | "$PROGRAM" --assign - > assigned 2> failing || [ $? = 1 ]
 [ "$(cat failing)" = "$(printf 'berth B%d still fails\n' 0 1)" ]
 
+# Each of 500 sockets has its own amperage. Berth n lists them all, starting from socket n's.
+awk 'BEGIN {
+  print "pontoon A length 9999m {"
+  for (s = 0; s < 500; s++) printf "pedestal P%d at %dm { socket S%d %dA }\n", s, 500 - s, s, s + 1
+  for (b = 0; b < 500; b++) {
+    printf "berth B%d at %dm cable 9999m accepts %dA", b, b, b + 1
+    for (s = 1; s < 500; s++) printf ", %dA", (b + s) % 500 + 1
+    print ""
+  }
+  print "}"
+}' > choosy
+timeout 10 "$PROGRAM" --assign choosy > assigned
+[ "$(grep -c 'socket S\([0-9]*\) [0-9]*A for B\1 ' assigned)" = 500 ]
+
+# They all list the amperages in the same order, so all but one have to give way.
+sed "s/accepts .*/accepts $(seq -s 'A, ' 500)A/" choosy | timeout 10 "$PROGRAM" --assign - > assigned
+expect_end 0 'PASS: 500 berths checked, 0 failed' < assigned
+
 marina 200 100 50m | "$PROGRAM" --assign - | expect_end 0 'PASS: 20,000 berths checked, 0 failed'
