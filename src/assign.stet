@@ -42,7 +42,9 @@ fn offers_to(berth: Berth, pontoon: Pontoon) -> List<Offer> {
   claim every offer: Offer { result.has(offer) == may_gain(berth, offer, pontoon) }
 
   open = open_sockets(berth, pontoon)
-  preferred = in_order_of(berth.accepts, Set.of(open.map(at => pontoon.sockets[at].amperage)))
+  if open.is_empty() { return [] }
+
+  preferred = preferences(berth, open, pontoon)
   open.map(at => {
     socket = pontoon.sockets[at]
     rank = preferred.find(socket.amperage) else panic("the berth accepts each of these")
@@ -70,10 +72,23 @@ fn open_sockets(berth: Berth, pontoon: Pontoon) -> List<Size> {
   open
 }
 
-// The amperages on offer, each once, in the order in which they're first listed.
-fn in_order_of(listed: [Amperage], on_offer: Set<Amperage>) -> List<Amperage> {
+// The amperages of the open sockets, each once, in the order in which the berth first lists them.
+fn preferences(berth: Berth, open: [Size], pontoon: Pontoon) -> List<Amperage> {
+  proved require every index: Size { open.has(index) == is_open_at(index, berth, pontoon) }
+
+  claim every rank, amperage in result { rank == steps_down(amperage, berth, pontoon) }
+
+  on_offer = Set.of(open.map(at => pontoon.sockets[at].amperage))
+  prove every amperage: Amperage { on_offer.has(amperage) == can_have(amperage, berth, pontoon) }
+
   var preferred = List<Amperage>()
-  for amperage in listed {
+  for at, amperage in berth.accepts {
+    invariant preferred.size == steps_before(at, berth, pontoon)
+    invariant every rank, found in preferred { rank == steps_down(found, berth, pontoon) }
+    invariant every other: Amperage {
+      preferred.has(other) == (on_offer.has(other) and berth.accepts[..at].has(other))
+    }
+
     if on_offer.has(amperage) { preferred.push_unique(amperage) }
   }
 
@@ -150,15 +165,22 @@ spec fn is_open_at(index: Size, berth: Berth, pontoon: Pontoon) -> Bool {
   pontoon.sockets.get(index) is some(socket) and is_open(socket, berth)
 }
 
-// How many different amperages the berth lists before this one, and has an open socket for.
-spec fn steps_down(amperage: Amperage, berth: Berth, pontoon: Pontoon) -> Int {
-  range_list(0, first_listed(amperage, berth)).count(at => is_step(at, berth, pontoon))
+spec fn can_have(amperage: Amperage, berth: Berth, pontoon: Pontoon) -> Bool {
+  pontoon.sockets.any(socket => socket.amperage == amperage and is_open(socket, berth))
 }
 
-spec fn is_step(at: Int, berth: Berth, pontoon: Pontoon) -> Bool {
-  amperage = berth.accepts.get(at) else return false
-  first_listed(amperage, berth) == at
-    and pontoon.sockets.any(socket => socket.amperage == amperage and is_open(socket, berth))
+// How many different amperages the berth lists before this one, and could have.
+spec fn steps_down(amperage: Amperage, berth: Berth, pontoon: Pontoon) -> Int {
+  steps_before(first_listed(amperage, berth), berth, pontoon)
+}
+
+spec fn steps_before(end: Int, berth: Berth, pontoon: Pontoon) -> Int {
+  decreases end
+
+  if end <= 0 or end > berth.accepts.size { return 0 }
+  last = berth.accepts[end - 1]
+  is_step = first_listed(last, berth) == end - 1 and can_have(last, berth, pontoon)
+  steps_before(end - 1, berth, pontoon) + if is_step { 1 } else { 0 }
 }
 
 spec fn first_listed(amperage: Amperage, berth: Berth) -> Int {
