@@ -31,11 +31,22 @@ fn additions_to(pontoon: Pontoon) -> List<Addition> {
 // The socket that each berth gains, if any.
 fn plan(pontoon: Pontoon) -> List<Offer?> {
   claim is_possible(result, pontoon)
-  claim every other: List<Offer?> {
-    if is_possible(other, pontoon) { matching.is_no_worse(result, other) }
+  claim cannot_be_bettered(result, pontoon)
+
+  // No berth is given one amperage while a socket of an earlier one is left idle within its reach.
+  claim every at in 0..result.size {
+    every index in 0..pontoon.sockets.size { not is_passed_over(index, at, result, pontoon) }
   }
 
-  matching.best(pontoon.berths.map(berth => offers_to(berth, pontoon)), pontoon.sockets.size)
+  offers = pontoon.berths.map(berth => offers_to(berth, pontoon))
+  choices = matching.best(offers, pontoon.sockets.size)
+  prove every at in 0..choices.size {
+    every index in 0..pontoon.sockets.size { not is_passed_over(index, at, choices, pontoon) }
+  } by {
+    best_passes_over_nothing(index, at, choices, pontoon)
+  }
+
+  choices
 }
 
 fn offers_to(berth: Berth, pontoon: Pontoon) -> List<Offer> {
@@ -146,6 +157,57 @@ spec fn is_possible(choices: [Offer?], pontoon: Pontoon) -> Bool {
     }
 }
 
+spec fn cannot_be_bettered(choices: [Offer?], pontoon: Pontoon) -> Bool {
+  every other: List<Offer?> {
+    if is_possible(other, pontoon) { matching.is_no_worse(choices, other) }
+  }
+}
+
+// The socket at `index` stays unreserved, though the berth at `at` reaches it, and gains one whose
+// amperage it lists later.
+spec fn is_passed_over(index: Int, at: Int, choices: [Offer?], pontoon: Pontoon) -> Bool {
+  some(some(offer)) = choices.get(at) else return false
+  berth = pontoon.berths.get(at) else return false
+  given = pontoon.sockets.get(offer.socket) else return false
+  idle = pontoon.sockets.get(index) else return false
+  idle.reserved_for is none
+    and choices.all(choice => choice?.socket != index)
+    and route.distance(berth.place, idle.pedestal.place) <= berth.cable
+    and first_listed(idle.amperage, berth) < first_listed(given.amperage, berth)
+}
+
+// Moving the berth to that socket would serve as many, with fewer steps down their lists.
+proof fn best_passes_over_nothing(index: Size, at: Size, choices: [Offer?], pontoon: Pontoon) {
+  require is_possible(choices, pontoon), cannot_be_bettered(choices, pontoon)
+
+  claim not is_passed_over(index, at, choices, pontoon)
+
+  if is_passed_over(index, at, choices, pontoon) and choices[at] is some(offer) {
+    (berth, idle) = (pontoon.berths[at], pontoon.sockets[index])
+    given = pontoon.sockets[offer.socket]
+    steps_grow(
+      first_listed(idle.amperage, berth) + 1,
+      first_listed(given.amperage, berth),
+      berth,
+      pontoon,
+    )
+    rank = steps_down(idle.amperage, berth, pontoon)
+    prove rank < offer.rank
+    run = route.distance(berth.place, idle.pedestal.place)
+    moved = choices.with_item_at(at, Offer { socket: index, rank, run })
+    prove is_possible(moved, pontoon)
+    prove not matching.is_no_worse(choices, moved)
+  }
+}
+
+proof fn steps_grow(from: Int, to: Int, berth: Berth, pontoon: Pontoon) {
+  require 0 <= from <= to <= berth.accepts.size
+
+  claim steps_before(from, berth, pontoon) <= steps_before(to, berth, pontoon)
+
+  if from < to { steps_grow(from, to - 1, berth, pontoon) }
+}
+
 spec fn may_gain(berth: Berth, offer: Offer, pontoon: Pontoon) -> Bool {
   power.reservation(berth, pontoon.sockets) is none and would_power(berth, offer, pontoon)
 }
@@ -176,6 +238,7 @@ spec fn steps_down(amperage: Amperage, berth: Berth, pontoon: Pontoon) -> Int {
 
 spec fn steps_before(end: Int, berth: Berth, pontoon: Pontoon) -> Int {
   decreases end
+  claim result >= 0
 
   if end <= 0 or end > berth.accepts.size { return 0 }
   last = berth.accepts[end - 1]

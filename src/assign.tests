@@ -93,3 +93,20 @@ test "a generated file only gains reservations, which pass and can't be bettered
   expect output == expected + written.text[done..]
   expect reserved(output) == output.bytes
 }
+
+test "no berth is given one amperage while an earlier one is left idle in its reach" (_run: Int) {
+  written = samples.draw()
+  for at, after in layout.read(reserved(written.text).utf8_lossy()).pontoons {
+    for index, given in after.sockets {
+      name = given.reserved_for else continue
+      if written.pontoons[at].sockets[index].reserved_for is not none { continue }
+      berth = after.berths.first_where(other => other.name.text == name.text)
+        else panic("the output was read")
+      earlier = berth.accepts[..berth.accepts.find(given.amperage) else panic("it's accepted")]
+      idle = after.sockets.filter(socket => socket.reserved_for is none)
+      expect not idle.any(
+        socket => earlier.has(socket.amperage) and power.is_in_reach(berth, socket)
+      )
+    }
+  }
+}
