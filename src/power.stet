@@ -1,5 +1,5 @@
 // Decides which socket powers a berth.
-import ./marina { Berth, Metres, Socket }
+import ./marina { Amperage, Berth, Metres, Socket }
 import ./route
 
 pub type Verdict =
@@ -68,6 +68,17 @@ pub fn judge(berth: Berth, sockets: [Socket]) -> Verdict {
     [socket] => :powered(socket)
     else => :ambiguous(candidates)
   }
+}
+
+// Only `--assign` reads anything into the order of a berth's amperages, or into a repeat.
+pub proof fn order_is_ignored(berth: Berth, reordered: Berth, sockets: [Socket]) {
+  require reordered == Berth { ..berth, accepts: reordered.accepts }
+  require every amperage: Amperage {
+    reordered.accepts.has(amperage) == berth.accepts.has(amperage)
+  }
+
+  claim usable(reordered, sockets) == usable(berth, sockets)
+  claim judge(reordered, sockets) == judge(berth, sockets)
 }
 
 fn nearest_misses(berth: Berth, sockets: [Socket]) -> Misses {

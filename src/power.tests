@@ -1,4 +1,6 @@
+import sim { Sim }
 import ./marina { Amperage, Length, Location, Name, Pedestal, Place }
+import ./samples
 
 const here = Location { line: 1, column: 1 }
 
@@ -75,4 +77,14 @@ test "another berth's socket is never suitable, but can be the nearest miss" {
   expect judge(berth(), [taken]) == :unpowered(Misses { nearest: taken, nearest_suitable: none })
   expect judge(berth(), [socket("tied", 16, 35).reserved("C"), far])
     == :unpowered(Misses { nearest: far, nearest_suitable: far })
+}
+
+test "the order of a berth's amperages doesn't change its verdict" (_run: Int) {
+  for pontoon in samples.draw().pontoons {
+    for written in pontoon.berths {
+      var shuffled = copy written
+      for at in 0..shuffled.accepts.size { shuffled.accepts.swap(at, Sim.below(at + 1)) }
+      expect judge(shuffled, pontoon.sockets) == judge(written, pontoon.sockets)
+    }
+  }
 }
