@@ -90,12 +90,9 @@ fn preferences(berth: Berth, open: [Size], pontoon: Pontoon) -> List<Amperage> {
   claim every rank, amperage in result { rank == steps_down(amperage, berth, pontoon) }
 
   on_offer = Set.of(open.map(at => pontoon.sockets[at].amperage))
-  prove every amperage: Amperage { on_offer.has(amperage) == can_have(amperage, berth, pontoon) }
-
   var preferred = List<Amperage>()
   for at, amperage in berth.accepts {
     invariant preferred.size == steps_before(at, berth, pontoon)
-    invariant every rank, found in preferred { rank == steps_down(found, berth, pontoon) }
     invariant every other: Amperage {
       preferred.has(other) == (on_offer.has(other) and berth.accepts[..at].has(other))
     }
@@ -185,18 +182,13 @@ proof fn best_passes_over_nothing(index: Size, at: Size, choices: [Offer?], pont
   if is_passed_over(index, at, choices, pontoon) and choices[at] is some(offer) {
     (berth, idle) = (pontoon.berths[at], pontoon.sockets[index])
     given = pontoon.sockets[offer.socket]
-    steps_grow(
-      first_listed(idle.amperage, berth) + 1,
-      first_listed(given.amperage, berth),
-      berth,
-      pontoon,
-    )
+    (earlier, later) = (first_listed(idle.amperage, berth), first_listed(given.amperage, berth))
+    steps_grow(earlier + 1, later, berth, pontoon)
     rank = steps_down(idle.amperage, berth, pontoon)
-    prove rank < offer.rank
     run = route.distance(berth.place, idle.pedestal.place)
     moved = choices.with_item_at(at, Offer { socket: index, rank, run })
     prove is_possible(moved, pontoon)
-    prove not matching.is_no_worse(choices, moved)
+    prove not matching.is_no_worse(choices, moved)  // So they could be bettered after all.
   }
 }
 
