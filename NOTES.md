@@ -55,10 +55,8 @@
 - A length or a position above 10^15 metres is refused, as is an amperage that doesn't fit in 63
   bits, so that the arithmetic is always exact.
 - There's no largest pontoon, and no longest name.
-- `--assign` reads `accepts` as an order of preference, which comes after serving the most berths
-  and before the least cable. It never moves a reservation to an earlier amperage.
-- A step down a berth's list only counts if it passes an amperage that the berth reaches on a socket
-  that's unreserved in the input. So listing one that it can't have, or one twice, changes nothing.
+- With too few sockets, steps down the lists also decide which berth goes without, before cable
+  does. A berth that's left out counts no steps.
 - `--assign` keeps a byte-order mark, and any bytes in a comment that aren't UTF-8.
 - If its reader goes away, `--assign` exits with 3, as for any output that it can't write. It then
   doesn't list the berths that still fail.
