@@ -216,15 +216,77 @@ test "a reservation that's too far or of the wrong amperage fails, whatever else
     }
     """
   stdout = """
-    FAIL berth A1: no suitable socket is in reach
+    FAIL berth A1: its reserved socket does not fit
       at 6m on pontoon A, with 10m of cable, accepts 16A
       nearest miss: P2a (16A, pedestal P2), 24m away, 14m too far, reserved for A1
         24m along pontoon A, from 6m to 30m
+      unreserved in reach: P1a (16A, pedestal P1), 1m away, 9m to spare
+        1m along pontoon A, from 6m to 5m
 
-    FAIL berth A2: no suitable socket is in reach
+    FAIL berth A2: its reserved socket does not fit
       at 7m on pontoon A, with 10m of cable, accepts 16A
       nearest miss: P1b (32A, pedestal P1), 2m away, 8m to spare, wrong amperage, reserved for A2
         2m along pontoon A, from 7m to 5m
+      unreserved in reach: P1a (16A, pedestal P1), 2m away, 8m to spare
+        2m along pontoon A, from 7m to 5m
+
+    FAIL: 2 berths checked, 2 failed
+
+    """
+  with_tool(() => {
+    expect run_command("-", input: input) == CommandResult { exit_code: 1, stdout }
+  })
+}
+
+test "a stale reservation doesn't hide a free socket" with scenarios {
+  input = """
+    pontoon A length 30m \{
+      pedestal P at 0m \{ socket S 16A for A1 }
+      pedestal Q at 20m \{ socket T 16A }
+      berth A1 at 20m cable 5m accepts 16A
+    }
+
+    """
+  stdout = """
+    FAIL berth A1: its reserved socket does not fit
+      at 20m on pontoon A, with 5m of cable, accepts 16A
+      nearest miss: S (16A, pedestal P), 20m away, 15m too far, reserved for A1
+        20m along pontoon A, from 20m to 0m
+      unreserved in reach: T (16A, pedestal Q), 0m away, 5m to spare
+        0m along pontoon A, from 20m to 20m
+
+    FAIL: 1 berth checked, 1 failed
+
+    """
+  with_tool(() => {
+    expect run_command("-", input: input) == CommandResult { exit_code: 1, stdout }
+  })
+}
+
+test "a failed reservation is shown only the nearest free socket that fits, if any" with scenarios {
+  input = """
+    pontoon A length 60m \{
+      pedestal P1 at 10m \{ socket P1a 32A for A1 socket P1b 16A for A2 socket P1c 63A }
+      pedestal P2 at 16m \{ socket P2a 16A }
+      finger F1 at 8m length 6m \{ pedestal P3 at 2m \{ socket P3a 16A socket P3b 16A } }
+      berth A1 at 10m cable 10m accepts 16A
+      berth A2 at 40m cable 23.999m accepts 16A
+    }
+
+    """
+  stdout = """
+    FAIL berth A1: its reserved socket does not fit
+      at 10m on pontoon A, with 10m of cable, accepts 16A
+      nearest miss: P1a (32A, pedestal P1), 0m away, 10m to spare, wrong amperage, reserved for A1
+        0m along pontoon A, from 10m to 10m
+      unreserved in reach: P3a (16A, pedestal P3), 4m away, 6m to spare
+        2m along pontoon A, from 10m to 8m
+        2m along finger F1, from 0m to 2m
+
+    FAIL berth A2: its reserved socket does not fit
+      at 40m on pontoon A, with 23.999m of cable, accepts 16A
+      nearest miss: P1b (16A, pedestal P1), 30m away, 6.001m too far, reserved for A2
+        30m along pontoon A, from 40m to 10m
 
     FAIL: 2 berths checked, 2 failed
 
