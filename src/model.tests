@@ -10,8 +10,8 @@ pub fn outcome(sample: Sample) -> Outcome {
   var report = "", berth_count = 0, powered = List<Plug>()
   for pontoon in sample.pontoons {
     for berth in pontoon.berths {
-      reaches = judged_by(berth, reaches_of(berth, pontoon, sample.step))
-      usable = reaches.filter(reach => reach.is_suitable and reach.needed <= berth.cable)
+      reaches = reaches_of(berth, pontoon, sample.step)
+      usable = usable_among(reaches, berth)
       report.add(entry(pontoon, berth, reaches, usable) + "\n")
       berth_count += 1
       if usable is [only] {
@@ -28,9 +28,10 @@ pub fn outcome(sample: Sample) -> Outcome {
 }
 
 // A berth with a reservation is judged by that socket alone.
-fn judged_by(berth: Berth, reaches: [Reach]) -> List<Reach> {
+fn usable_among(reaches: [Reach], berth: Berth) -> List<Reach> {
   own = reaches.filter(reach => is_for(berth, reach.socket))
-  if own.is_empty() { copy reaches } else { own }
+  judged = if own.is_empty() { copy reaches } else { own }
+  judged.filter(reach => reach.is_suitable and reach.needed <= berth.cable)
 }
 
 fn is_for(berth: Berth, socket: Socket) -> Bool { socket.reserved_for?.text == berth.name.text }
@@ -107,6 +108,11 @@ fn entry(pontoon: Pontoon, berth: Berth, reaches: [Reach], usable: [Reach]) -> T
   place = "{metres(berth.place.position)} on {walkway_title(pontoon, berth.place.finger)}"
   accepts = berth.accepts.map(amperage => "{amperage}A").join(" or ")
   facts = "  at {place}, with {metres(berth.cable)} of cable, accepts {accepts}\n"
+  if usable.is_empty() and reaches.first_where(reach => is_for(berth, reach.socket)) is some(own) {
+    details = own.lines("nearest miss", berth) + way_out(berth, reaches)
+    return "FAIL berth {name}: its reserved socket does not fit\n{facts}{details}"
+  }
+
   match usable {
     [] =>
       "FAIL berth {name}: no suitable socket is in reach\n{facts}{misses(pontoon, berth, reaches)}"
@@ -123,14 +129,23 @@ fn misses(pontoon: Pontoon, berth: Berth, reaches: [Reach]) -> Text {
   searched = "on pontoon {pontoon.name.text} or its fingers"
   by_distance = reaches.sorted_by(reach => (reach.needed, not reach.is_suitable))
   nearest = by_distance.first() else return "  there is no socket {searched}\n"
-  if nearest.is_suitable or is_for(berth, nearest.socket) {
-    return nearest.lines("nearest miss", berth)
-  }
+  if nearest.is_suitable { return nearest.lines("nearest miss", berth) }
 
   nearest.lines("nearest miss", berth) + match by_distance.first_where(reach => reach.is_suitable) {
     some(suitable) => suitable.lines("nearest suitable", berth)
     none => "  there is no suitable socket {searched}\n"
   }
+}
+
+// The nearest unreserved socket that would do in place of a reservation that fails.
+fn way_out(berth: Berth, reaches: [Reach]) -> Text {
+  for reach in reaches.sorted_by(reach => reach.needed) {
+    if reach.socket.reserved_for is none and reach.is_suitable and reach.needed <= berth.cable {
+      return reach.lines("unreserved in reach", berth)
+    }
+  }
+
+  ""
 }
 
 fn Reach.lines(self, role: Str, berth: Berth) -> Text {

@@ -1,4 +1,5 @@
 import ./layout
+import ./samples
 
 // The entry for a berth at 8m on finger F, whose pontoon also has these things on it.
 fn entry_with(others: Str) -> Text {
@@ -62,6 +63,21 @@ test "it says when there's nothing to reach for" {
     "nearest miss: S (63A, pedestal P), 48m away, 33m too far, wrong amperage\n"
   )
   expect entry.ends_with("  there is no suitable socket on pontoon A or its fingers\n")
+}
+
+test "a berth that fails is shown the nearest free socket that would do, if any" (_run: Int) {
+  for pontoon in samples.draw().pontoons {
+    for berth in pontoon.berths {
+      entry = berth_entry(pontoon, berth, power.judge(berth, pontoon.sockets))
+      free = pontoon.sockets.filter(socket => {
+        power.is_suitable(berth, socket) and power.is_in_reach(berth, socket)
+      })
+
+      nearest = free.min_by(socket => power.cable_needed(berth, socket)) else continue
+      expect entry.starts_with("PASS") or entry.contains(": {nearest.name.text} (")
+      expect not entry.contains("no suitable socket")
+    }
+  }
 }
 
 expect summary(1, 0) == "PASS: 1 berth checked, 0 failed\n"
