@@ -27,6 +27,7 @@
 8. `--assign` never gives my berth one amperage while it leaves a socket of an earlier one
    unreserved within my cable's reach.
 9. The order of my berth's amperages never changes the verdict of a check.
+10. If my berth's reservation fails and an unreserved socket would do, I'm shown the nearest one.
 
 ## Other rules
 - A cable that's exactly as long as the run reaches. Nothing is allowed for slack, or for the width

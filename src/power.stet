@@ -6,7 +6,8 @@ pub type Verdict =
   | powered(Socket)
   | ambiguous(candidates: List<Socket>)
   | unpowered(Misses)
-  | reserved_miss(Socket)  // The berth's reserved socket is too far, or has the wrong amperage.
+  // The berth's own socket is too far, or has the wrong amperage. `unreserved` would do instead.
+  | reserved_miss(own: Socket, unreserved: Socket?)
 
 // `nearest` is the nearest socket of all, and `nearest_suitable` is the nearest unreserved one that
 // the berth accepts. They can be the same one.
@@ -37,7 +38,9 @@ pub fn judge(berth: Berth, sockets: [Socket]) -> Verdict {
       and reservation(berth, sockets) is none
       and are_nearest(misses, berth, sockets)
       and breaks_ties(misses, berth, sockets)
-    :reserved_miss(socket) => reservation(berth, sockets) == socket and not fits(berth, socket)
+    :reserved_miss(own, unreserved) => reservation(berth, sockets) == own
+      and not fits(berth, own)
+      and is_first_nearest(unreserved, berth, unreserved_fits(berth, sockets))
   }
 
   // No boat is given a socket that it can't plug into, or one that's reserved for another.
@@ -49,7 +52,8 @@ pub fn judge(berth: Berth, sockets: [Socket]) -> Verdict {
     :unpowered(misses) => if misses.nearest_suitable is some(socket) {
       not is_anothers(socket, berth)
     }
-    :reserved_miss(socket) => not is_anothers(socket, berth)
+    :reserved_miss(own, unreserved) => not is_anothers(own, berth)
+      and if unreserved is some(socket) { fits(berth, socket) and not is_anothers(socket, berth) }
   }
 
   // One pass finds both kinds, since a second would take half as long again on a large pontoon.
@@ -59,8 +63,10 @@ pub fn judge(berth: Berth, sockets: [Socket]) -> Verdict {
   })
 
   if candidates.first_where(socket => socket.reserved_for is not none) is some(own) {
-    works = accepts(berth, own) and is_in_reach(berth, own)
-    return if works { :powered(own) } else { :reserved_miss(own) }
+    if accepts(berth, own) and is_in_reach(berth, own) { return :powered(own) }
+    unreserved = candidates.filter(socket => socket.reserved_for is none)
+    prove unreserved == unreserved_fits(berth, sockets)
+    return :reserved_miss(own, nearest_of(unreserved, berth))
   }
 
   match candidates {
@@ -79,6 +85,12 @@ pub proof fn order_is_ignored(berth: Berth, reordered: Berth, sockets: [Socket])
 
   claim usable(reordered, sockets) == usable(berth, sockets)
   claim judge(reordered, sockets) == judge(berth, sockets)
+}
+
+fn nearest_of(sockets: [Socket], berth: Berth) -> Socket? {
+  claim is_first_nearest(result, berth, sockets)
+
+  sockets.min_by(socket => cable_needed(berth, socket))
 }
 
 fn nearest_misses(berth: Berth, sockets: [Socket]) -> Misses {
@@ -102,8 +114,12 @@ fn nearest_misses(berth: Berth, sockets: [Socket]) -> Misses {
 pub spec fn usable(berth: Berth, sockets: [Socket]) -> [Socket] {
   match reservation(berth, sockets) {
     some(own) => if fits(berth, own) { [own] } else { [] }
-    none => sockets.filter(socket => socket.reserved_for is none and fits(berth, socket))
+    none => unreserved_fits(berth, sockets)
   }
+}
+
+spec fn unreserved_fits(berth: Berth, sockets: [Socket]) -> [Socket] {
+  sockets.filter(socket => socket.reserved_for is none and fits(berth, socket))
 }
 
 pub spec fn reservation(berth: Berth, sockets: [Socket]) -> Socket? {
@@ -138,6 +154,15 @@ spec fn is_nearest(found: Socket?, berth: Berth, sockets: [Socket]) -> Bool {
     route.distance(berth.place, nearest.pedestal.place)
       <= route.distance(berth.place, socket.pedestal.place)
   }
+}
+
+spec fn is_first_nearest(found: Socket?, berth: Berth, sockets: [Socket]) -> Bool {
+  is_nearest(found, berth, sockets)
+    and if found is some(nearest) {
+      found == sockets.first_where(
+        socket => cable_needed(berth, socket) == cable_needed(berth, nearest)
+      )
+    }
 }
 
 spec fn breaks_ties(misses: Misses, berth: Berth, sockets: [Socket]) -> Bool {

@@ -64,7 +64,17 @@ test "a berth with a reservation is judged by that socket alone" {
   expect judge(berth(), [spare, good]) == :powered(good)
 
   bad = each(socket("far", 16, 30.001), socket("strong", 63, 20)).reserved("B")
-  expect judge(berth(), [spare, bad]) == :reserved_miss(bad)
+  expect judge(berth(), [spare, bad]) == :reserved_miss(bad, spare)
+}
+
+test "a failed reservation comes with the first of the nearest unreserved sockets that fit" {
+  own = socket("own", 63, 20).reserved("B")
+  useless = [socket("strong", 63, 20), socket("taken", 16, 20).reserved("C"), socket("far", 16, 9)]
+  expect judge(berth(), [own] + useless) == :reserved_miss(own, none)
+
+  first = socket("first", 32, 25)
+  free = [socket("farther", 16, 26), first, socket("second", 16, 15)]
+  expect judge(berth(), [own] + useless + free) == :reserved_miss(own, first)
 }
 
 test "another berth's socket is never suitable, but can be the nearest miss" {

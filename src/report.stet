@@ -13,7 +13,10 @@ pub fn berth_entry(pontoon: Pontoon, berth: Berth, verdict: Verdict) -> Text {
       socket_entry("candidate", pontoon, berth, socket) called
     }
     :unpowered(misses) => miss_entries(pontoon, berth, misses) called
-    :reserved_miss(socket) => socket_entry("nearest miss", pontoon, berth, socket) called
+    :reserved_miss(own, unreserved) => socket_entry("nearest miss", pontoon, berth, own) called
+      and if unreserved is some(socket) {
+        socket_entry("unreserved in reach", pontoon, berth, socket) called
+      }
   }
 
   (mark, finding, details) = match verdict {
@@ -26,11 +29,14 @@ pub fn berth_entry(pontoon: Pontoon, berth: Berth, verdict: Verdict) -> Text {
     )
     :unpowered(misses) =>
       ("FAIL", "no suitable socket is in reach", miss_entries(pontoon, berth, misses))
-    :reserved_miss(socket) => (
-      "FAIL",
-      "no suitable socket is in reach",
-      socket_entry("nearest miss", pontoon, berth, socket),
-    )
+    :reserved_miss(own, unreserved) => {
+      var entries = socket_entry("nearest miss", pontoon, berth, own)
+      if unreserved is some(socket) {
+        entries.add(socket_entry("unreserved in reach", pontoon, berth, socket))
+      }
+
+      ("FAIL", "its reserved socket does not fit", entries)
+    }
   }
 
   place = "{in_metres(berth.place.position)} on {pontoon.walkway_title(berth.place.finger)}"

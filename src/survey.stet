@@ -88,7 +88,7 @@ fn survey_pontoon(pontoon: Pontoon, edit users: Users, write: fn([u8]) fails io.
     verdict = power.judge(berth, pontoon.sockets)
     match verdict {
       :powered(socket) => users.get_or_insert(socket.name.text, []).push(berth.name.text)
-      :ambiguous(_) | :unpowered(_) | :reserved_miss(_) => failed_count += 1
+      :ambiguous(_) | :unpowered(_) | :reserved_miss(_, _) => failed_count += 1
     }
 
     write(report.berth_entry(pontoon, berth, verdict) + "\n")
