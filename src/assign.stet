@@ -33,6 +33,9 @@ fn plan(pontoon: Pontoon) -> List<Offer?> {
   claim is_possible(result, pontoon)
   claim cannot_be_bettered(result, pontoon)
 
+  // A berth that passes keeps its socket, unless that goes to another berth that shared it.
+  claim keeps_sockets(result, pontoon)
+
   // No berth is given one amperage while a socket of an earlier one is left idle within its reach.
   claim every at in 0..result.size {
     every index in 0..pontoon.sockets.size { not is_passed_over(index, at, result, pontoon) }
@@ -158,6 +161,29 @@ spec fn cannot_be_bettered(choices: [Offer?], pontoon: Pontoon) -> Bool {
   every other: List<Offer?> {
     if is_possible(other, pontoon) { matching.is_no_worse(choices, other) }
   }
+}
+
+// Each unreserved socket that a berth passes on goes to a berth that passes on it.
+spec fn keeps_sockets(choices: [Offer?], pontoon: Pontoon) -> Bool {
+  every index in 0..pontoon.sockets.size {
+    if is_relied_on(index, pontoon) {
+      any at, berth in pontoon.berths {
+        choices.get(at) is some(some(offer))
+          and offer.socket == index
+          and passes_on(index, berth, pontoon)
+      }
+    }
+  }
+}
+
+spec fn is_relied_on(index: Int, pontoon: Pontoon) -> Bool {
+  pontoon.berths.any(berth => passes_on(index, berth, pontoon))
+}
+
+// The socket at `index` is unreserved, and a check finds that it's this berth's one socket.
+spec fn passes_on(index: Int, berth: Berth, pontoon: Pontoon) -> Bool {
+  socket = pontoon.sockets.get(index) else return false
+  socket.reserved_for is none and power.usable(berth, pontoon.sockets) == [socket]
 }
 
 // The socket at `index` stays unreserved, though the berth at `at` reaches it, and gains one whose

@@ -88,6 +88,7 @@ test "a generated file only gains reservations, which pass and can't be bettered
     }
 
     expect model.score(added, before, written.step) == model.best_score(before, written.step)
+    expect added.size == model.most_served(before, written.step)
   }
 
   expect output == expected + written.text[done..]
@@ -107,6 +108,25 @@ test "no berth is given one amperage while an earlier one is left idle in its re
       expect not idle.any(
         socket => earlier.has(socket.amperage) and power.is_in_reach(berth, socket)
       )
+    }
+  }
+}
+
+// The names of the berths whose one socket has this one's name.
+fn users_of(socket: Socket, pontoon: Pontoon) -> List<Text> {
+  pontoon.berths
+    .filter(berth => {
+      power.judge(berth, pontoon.sockets) is :powered(own) and own.name.text == socket.name.text
+    })
+    .map(berth => berth.name.text.value)
+}
+
+test "a socket that powered some berths still powers one of them" (_run: Int) {
+  written = samples.draw()
+  for at, after in layout.read(reserved(written.text).utf8_lossy()).pontoons {
+    for socket in after.sockets {
+      had = users_of(socket, written.pontoons[at])
+      expect had.is_empty() or (users_of(socket, after) is [kept] and had.has(kept))
     }
   }
 }

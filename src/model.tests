@@ -210,15 +210,28 @@ pub fn score(added: [Plug], pontoon: Pontoon, step: Length) -> Score? {
   Score { served: added.size, passed_over, cable }
 }
 
+// A socket that some berths pass on has to go to one of them.
+pub fn best_score(pontoon: Pontoon, step: Length) -> Score {
+  search(pontoon, step, keeps_sockets: true)
+}
+
+// This may take any berth's socket from it.
+pub fn most_served(pontoon: Pontoon, step: Length) -> Int {
+  search(pontoon, step, keeps_sockets: false).served
+}
+
 // Goes through the sockets, and keeps the fewest amperages passed over, and then the least cable,
 // for every set of berths that they can serve.
-pub fn best_score(pontoon: Pontoon, step: Length) -> Score {
+fn search(pontoon: Pontoon, step: Length, keeps_sockets: Bool) -> Score {
   choices = pontoon.berths.map(berth => choices_for(berth, pontoon, step))
   var least = Map<List<Bool>, (Int, i128)>()
   least[List.filled(choices.size, false)] = (0, 0)
   for socket in pontoon.sockets {
     before = copy least
+    is_kept = keeps_sockets and choices.any(own => own is [only] and only.socket == socket)
+    if is_kept { least.clear() }  // Leaving it unreserved isn't a way.
     for berth, own in choices {
+      if is_kept and own.size != 1 { continue }
       reach = own.first_where(choice => choice.socket == socket) else continue
       passed_over = better_than(reach, pontoon.berths[berth], own).size
       for is_served, so_far in before {
@@ -237,5 +250,5 @@ pub fn best_score(pontoon: Pontoon, step: Length) -> Score {
   })
 
   scores.min_by(found => (-found.served, found.passed_over, found.cable))
-    else panic("serving nobody is a way")
+    else panic("serving only berths that pass is a way")
 }
