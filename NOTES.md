@@ -1,12 +1,7 @@
 # Notes
 
 ## Open questions about the spec
-1. Should a berth get its first amperage even if that leaves another berth without power? Say A1
-   accepts `32A, 16A`, A2 accepts only `32A`, and there's one socket of each. The ticket on
-   preferences would give A1 the 32A. Rule 7 says to serve both, and is kept, so A1 gets the 16A.
-2. Who gives way when the berths can't all have their first amperage? The ticket doesn't say.
-   `--assign` takes the fewest steps down their lists in all, and then the least cable. So one berth
-   on its third amperage counts the same as two on their second.
+None.
 
 ## Rules that must always hold
 1. A berth without a reservation passes when exactly one unreserved socket of an amperage that it
@@ -28,6 +23,7 @@
    unreserved within my cable's reach.
 9. The order of my berth's amperages never changes the verdict of a check.
 10. If my berth's reservation fails and an unreserved socket would do, I'm shown the nearest one.
+11. If my berth passes without sharing a socket, it still passes on that socket after `--assign`.
 
 ## Other rules
 - A cable that's exactly as long as the run reaches. Nothing is allowed for slack, or for the width
@@ -56,8 +52,8 @@
 - A length or a position above 10^15 metres is refused, as is an amperage that doesn't fit in 63
   bits, so that the arithmetic is always exact.
 - There's no largest pontoon, and no longest name.
-- With too few sockets, steps down the lists also decide which berth goes without, before cable
-  does. A berth that's left out counts no steps.
+- A berth that `--assign` leaves out counts no steps, and one berth on its third amperage counts the
+  same as two on their second.
 - `--assign` keeps a byte-order mark, and any bytes in a comment that aren't UTF-8.
 - If its reader goes away, `--assign` exits with 3, as for any output that it can't write. It then
   doesn't list the berths that still fail.

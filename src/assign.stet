@@ -4,6 +4,7 @@ import ./marina { Amperage, Berth, Length, Name, Pontoon, Socket }
 import ./matching { Offer }
 import ./power
 import ./route
+import ./sole
 
 // `for` and this berth's name go before the byte at `offset`.
 data Addition { offset: Size, berth: Name }
@@ -31,10 +32,13 @@ fn additions_to(pontoon: Pontoon) -> List<Addition> {
 // The socket that each berth gains, if any.
 fn plan(pontoon: Pontoon) -> List<Offer?> {
   claim is_possible(result, pontoon)
-  claim cannot_be_bettered(result, pontoon)
+  claim every other: List<Offer?> {
+    if is_possible(other, pontoon) { matching.served(result) >= matching.served(other) }
+  }
 
   // A berth that passes keeps its socket, unless that goes to another berth that shared it.
   claim keeps_sockets(result, pontoon)
+  claim cannot_be_bettered(result, pontoon)
 
   // No berth is given one amperage while a socket of an earlier one is left idle within its reach.
   claim every at in 0..result.size {
@@ -42,7 +46,18 @@ fn plan(pontoon: Pontoon) -> List<Offer?> {
   }
 
   offers = pontoon.berths.map(berth => offers_to(berth, pontoon))
-  choices = matching.best(offers, pontoon.sockets.size)
+  spec offered = offers
+  prove are_offers(offered, pontoon)
+  choices = sole.best(offers, pontoon.sockets.size)
+  prove keeps_sockets(choices, pontoon) by { sole_is_relied_on(choices, offered, pontoon) }
+  prove every other: List<Offer?> {
+    if is_possible(other, pontoon) and keeps_sockets(other, pontoon) {
+      matching.is_no_worse(choices, other)
+    }
+  } by {
+    sole_is_relied_on(other, offered, pontoon)
+  }
+
   prove every at in 0..choices.size {
     every index in 0..pontoon.sockets.size { not is_passed_over(index, at, choices, pontoon) }
   } by {
@@ -54,6 +69,7 @@ fn plan(pontoon: Pontoon) -> List<Offer?> {
 
 fn offers_to(berth: Berth, pontoon: Pontoon) -> List<Offer> {
   claim every offer: Offer { result.has(offer) == may_gain(berth, offer, pontoon) }
+  claim every index: Size { is_only(index, result) == passes_on(index, berth, pontoon) }
 
   open = open_sockets(berth, pontoon)
   if open.is_empty() { return [] }
@@ -73,8 +89,13 @@ fn open_sockets(berth: Berth, pontoon: Pontoon) -> List<Size> {
       == (power.reservation(berth, pontoon.sockets) is none and is_open_at(index, berth, pontoon))
   }
 
+  claim if power.reservation(berth, pontoon.sockets) is none {
+    result.size == power.usable(berth, pontoon.sockets).size
+  }
+
   var open = List<Size>()
   for at, socket in pontoon.sockets {
+    invariant open.size == pontoon.sockets[..at].count(seen => is_open(seen, berth))
     invariant every index: Size {
       open.has(index) == (index < at and is_open_at(index, berth, pontoon))
     }
@@ -159,7 +180,9 @@ spec fn is_possible(choices: [Offer?], pontoon: Pontoon) -> Bool {
 
 spec fn cannot_be_bettered(choices: [Offer?], pontoon: Pontoon) -> Bool {
   every other: List<Offer?> {
-    if is_possible(other, pontoon) { matching.is_no_worse(choices, other) }
+    if is_possible(other, pontoon) and keeps_sockets(other, pontoon) {
+      matching.is_no_worse(choices, other)
+    }
   }
 }
 
@@ -186,6 +209,25 @@ spec fn passes_on(index: Int, berth: Berth, pontoon: Pontoon) -> Bool {
   socket.reserved_for is none and power.usable(berth, pontoon.sockets) == [socket]
 }
 
+spec fn is_only(index: Int, own: [Offer]) -> Bool { own.size == 1 and own[0].socket == index }
+
+spec fn are_offers(offers: [List<Offer>], pontoon: Pontoon) -> Bool {
+  offers.size == pontoon.berths.size and every at, berth in pontoon.berths {
+    (every offer: Offer { offers[at].has(offer) == may_gain(berth, offer, pontoon) })
+      and every index: Size {
+        is_only(index, offers[at]) == passes_on(index, berth, pontoon)
+      }
+  }
+}
+
+// A berth has just one offer when it passes on that socket, so the two ways to say it agree.
+proof fn sole_is_relied_on(choices: [Offer?], offers: [List<Offer>], pontoon: Pontoon) {
+  require are_offers(offers, pontoon), is_possible(choices, pontoon)
+
+  claim if sole.are_kept(choices, offers) { keeps_sockets(choices, pontoon) }
+  claim if keeps_sockets(choices, pontoon) { sole.takes_none(choices, offers) }
+}
+
 // The socket at `index` stays unreserved, though the berth at `at` reaches it, and gains one whose
 // amperage it lists later.
 spec fn is_passed_over(index: Int, at: Int, choices: [Offer?], pontoon: Pontoon) -> Bool {
@@ -201,7 +243,8 @@ spec fn is_passed_over(index: Int, at: Int, choices: [Offer?], pontoon: Pontoon)
 
 // Moving the berth to that socket would serve as many, with fewer steps down their lists.
 proof fn best_passes_over_nothing(index: Size, at: Size, choices: [Offer?], pontoon: Pontoon) {
-  require is_possible(choices, pontoon), cannot_be_bettered(choices, pontoon)
+  require is_possible(choices, pontoon), keeps_sockets(choices, pontoon)
+  require cannot_be_bettered(choices, pontoon)
 
   claim not is_passed_over(index, at, choices, pontoon)
 
@@ -214,6 +257,8 @@ proof fn best_passes_over_nothing(index: Size, at: Size, choices: [Offer?], pont
     run = route.distance(berth.place, idle.pedestal.place)
     moved = choices.with_item_at(at, Offer { socket: index, rank, run })
     prove is_possible(moved, pontoon)
+    prove not passes_on(offer.socket, berth, pontoon)
+    prove keeps_sockets(moved, pontoon)
     prove not matching.is_no_worse(choices, moved)  // So they could be bettered after all.
   }
 }

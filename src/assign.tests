@@ -47,6 +47,16 @@ test "with one socket for two berths, an amperage that isn't there doesn't count
     == with_sockets("socket S 16A for C", berths).bytes
 }
 
+test "a socket that's kept for a berth that passes is still a step down another's list" {
+  // B keeps S. C is nearer to T than D is, but would have to take a step.
+  berths = """
+    berth B at 9m cable 9m accepts 32A
+    berth C at 0m cable 9m accepts 32A, 16A berth D at 5m cable 9m accepts 16A, 32A
+    """
+  expect reserved(with_sockets("socket S 32A socket T 16A", berths))
+    == with_sockets("socket S 32A for B socket T 16A for D", berths).bytes
+}
+
 fn among_comments(comment: [u8], first: Str, second: Str) -> List<u8> {
   concat([
     "\u{feff}pontoon Å length 9m \{ pedestal P at 0m \{ #",

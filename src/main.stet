@@ -17,8 +17,9 @@ import ./survey
 // That berth is then judged by that socket alone, and no other berth can use it.
 // Example: socket P1a 16A for A1
 //
-// --assign reserves sockets for as many more berths as it can. It reads a berth's `accepts` list as
-// its order of preference, so `accepts 32A, 16A` gets 32A even if a 16A socket is nearer, unless
+// --assign reserves sockets for as many more berths as it can. A berth that passes keeps its
+// socket, or if several share it, one of them does. A berth's `accepts` list is read as its
+// order of preference, so `accepts 32A, 16A` gets 32A even if a 16A socket is nearer, unless
 // every 32A socket in reach goes to another berth. After that, it uses the least cable in all.
 // It changes no file. If any berths still fail, it names them and exits with 1.
 // Example: pontoon --assign dock.marina > assigned.marina

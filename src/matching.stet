@@ -102,7 +102,7 @@ pub spec fn is_no_worse(choices: [Offer?], other: [Offer?]) -> Bool {
   cable(choices) <= cable(other)
 }
 
-spec fn served(choices: [Offer?]) -> Int { choices.count(choice => choice is not none) }
+pub spec fn served(choices: [Offer?]) -> Int { choices.count(choice => choice is not none) }
 
 spec fn ranks(choices: [Offer?]) -> Int { choices.sum(choice => choice?.rank else 0) }
 
