@@ -393,7 +393,7 @@ test "--assign keeps a reservation, and names the berth that's left out" with sc
   stdout = input.replace("P1b 16A", "P1b 16A for A3")
   with_tool(() => {
     expect run_command("--assign -", input: input)
-      == CommandResult { exit_code: 1, stdout, stderr: "berth A2 still fails\n" }
+      == CommandResult { exit_code: 1, stdout, stderr: "berth A2 now fails\n" }
   })
 }
 
@@ -410,6 +410,25 @@ test "--assign leaves a berth that passed its socket" with scenarios {
     """
   stdout = input.replace("S 16A", "S 16A for A1").replace("T 16A", "T 16A for A3")
   stderr = "berth A2 still fails\n"
+  with_tool(() => {
+    expect run_command("--assign -", input: input) == CommandResult { exit_code: 1, stdout, stderr }
+  })
+}
+
+test "--assign says that a berth that lost a shared socket now fails" with scenarios {
+  input = """
+    pontoon A length 30m \{
+      pedestal P at 10m \{ socket S 16A }
+      pedestal Q at 14m \{ socket T 16A }
+      berth A1 at 5m cable 5m accepts 16A
+      berth A2 at 11m cable 5m accepts 16A
+      berth A3 at 13m cable 5m accepts 16A
+      berth A4 at 6m cable 5m accepts 16A
+    }
+
+    """
+  stdout = input.replace("S 16A", "S 16A for A4").replace("T 16A", "T 16A for A3")
+  stderr = "berth A1 now fails\nberth A2 still fails\n"
   with_tool(() => {
     expect run_command("--assign -", input: input) == CommandResult { exit_code: 1, stdout, stderr }
   })
