@@ -573,13 +573,23 @@ test "--assign exits with 3 if its reader goes away" with scenarios {
   })
 }
 
-test "--assign names just the berths that fail a check of its output" (_run: Int) with scenarios {
+fn failing_in(report: Str) -> List<Text> {
+  report.lines().filter_map(line => "{try line.cut(':').0.strip_prefix("FAIL berth ")}")
+}
+
+test "--assign names just the berths that fail a check of its output, and which of them passed" (
+  _run: Int,
+) with scenarios {
   written = samples.draw()
   with_tool(() => {
     ran = run_command("--assign -", input: written.text)
     checked = run_command("-", input: ran.stdout)
-    failing = checked.stdout.lines().filter_map(line => line.cut(':').0.strip_prefix("FAIL berth "))
-    expect ran.stderr == failing.map(name => "berth {name} still fails\n").join("")
+    failed = failing_in(run_command("-", input: written.text).stdout)
+    lines = failing_in(checked.stdout).map(name => {
+      "berth {name} {if failed.has(name) { "still" } else { "now" }} fails\n"
+    })
+
+    expect ran.stderr == lines.join("")
     expect ran.exit_code == checked.exit_code and checked.stderr == ""
     expect not checked.stdout.contains("WARNING")
   })
