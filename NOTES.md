@@ -24,6 +24,7 @@ None.
 9. The order of my berth's amperages never changes the verdict of a check.
 10. If my berth's reservation fails and an unreserved socket would do, I'm shown the nearest one.
 11. If my berth passes without sharing a socket, it still passes on that socket after `--assign`.
+12. `--assign` says `still fails` only of a berth that failed before.
 
 ## Other rules
 - A cable that's exactly as long as the run reaches. Nothing is allowed for slack, or for the width
@@ -56,4 +57,4 @@ None.
   same as two on their second.
 - `--assign` keeps a byte-order mark, and any bytes in a comment that aren't UTF-8.
 - If its reader goes away, `--assign` exits with 3, as for any output that it can't write. It then
-  doesn't list the berths that still fail.
+  gives no lines about berths.

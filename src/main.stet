@@ -9,6 +9,8 @@ import io
 import printf
 import ./assign
 import ./layout { Layout, Malformed }
+import ./notices
+import ./report
 import ./survey
 
 // Checks that each berth's cable reaches exactly one suitable socket.
@@ -21,7 +23,9 @@ import ./survey
 // socket, or if several share it, one of them does. A berth's `accepts` list is read as its
 // order of preference, so `accepts 32A, 16A` gets 32A even if a 16A socket is nearer, unless
 // every 32A socket in reach goes to another berth. After that, it uses the least cable in all.
-// It changes no file. If any berths still fail, it names them and exits with 1.
+// If any berths fail in the output, it names them and exits with 1.
+// One "now fails" if it lost a socket that it shared, and "still fails" if it failed before.
+// It changes no file.
 // Example: pontoon --assign dock.marina > assigned.marina
 data Options {
   assign: Bool,          // print the layout with reservations added, in place of the report
@@ -111,11 +115,13 @@ fn print_assigned(file_name: Str, contents: [u8]) -> u8 {
   claim if layout.read(contents.utf8_lossy()) returns _ { io.write_stdout called }
   claim if io.write_stdout failed _ { result == 3 }
 
-  // The exit code comes from the verdicts on what was printed.
-  claim after io.write_stdout(_) returned _ { name_failures called }
-  claim every name_failures(_) returned code { result == code }
-  claim before name_failures(found) {
-    any io.write_stdout(output) returned _ { layout.read(output.utf8_lossy()) returned found }
+  // The exit code comes from the verdicts on what was printed, and the messages compare those with
+  // the verdicts on what was read.
+  claim after io.write_stdout(_) returned _ { give_notices called }
+  claim every give_notices(_, _) returned code { result == code }
+  claim before give_notices(given, found) {
+    layout.read(contents.utf8_lossy()) returned given
+      and any io.write_stdout(output) returned _ { layout.read(output.utf8_lossy()) returned found }
   }
 
   claim if layout.read(contents.utf8_lossy()) fails malformed {
@@ -134,17 +140,17 @@ fn print_assigned(file_name: Str, contents: [u8]) -> u8 {
     return io.report(3, "pontoon: the layout is incomplete: {e}")
   }
 
-  name_failures(assigned)
+  give_notices(marina_layout, assigned)
 }
 
-// Returns the exit code that a check would.
-fn name_failures(assigned: Layout) -> u8 {
+// Returns the exit code that a check of `assigned` would.
+fn give_notices(given: Layout, assigned: Layout) -> u8 {
   claim result == if survey.every_berth_passes(assigned) { 0 } else { 1 }
-  claim io.print_error.calls.size == survey.failing_berths(assigned).size
+  claim io.print_error.calls.size == notices.between(given, assigned).size
 
-  failing = survey.failing_berths(assigned)
-  for berth in failing { io.print_error("berth {berth.name.text} still fails") }
-  if failing.is_empty() { 0 } else { 1 }
+  found = notices.between(given, assigned)
+  for notice in found { io.print_error(report.notice_line(notice)) }
+  if found.is_empty() { 0 } else { 1 }
 }
 
 fn refuse(file_name: Str, malformed: Malformed) -> u8 {

@@ -76,6 +76,20 @@ pub fn judge(berth: Berth, sockets: [Socket]) -> Verdict {
   }
 }
 
+// This is quicker than `judge`, as it looks for no misses.
+pub fn passes(berth: Berth, sockets: [Socket]) -> Bool {
+  claim result == (usable(berth, sockets).size == 1)
+
+  match own_socket(berth, sockets) {
+    some(own) => accepts(berth, own) and is_in_reach(berth, own)
+    none => sockets.count(socket => is_in_reach(berth, socket) and is_suitable(berth, socket)) == 1
+  }
+}
+
+fn own_socket(berth: Berth, sockets: [Socket]) -> read Socket? {
+  sockets.first_where(socket => socket.reserved_for is some(name) and name.text == berth.name.text)
+}
+
 // Only `--assign` reads anything into the order of a berth's amperages, or into a repeat.
 pub proof fn order_is_ignored(berth: Berth, reordered: Berth, sockets: [Socket]) {
   require reordered == Berth { ..berth, accepts: reordered.accepts }

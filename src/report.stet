@@ -1,5 +1,6 @@
 // Words the verdicts for the designer.
 import ./marina { Berth, Pontoon, Socket, in_metres }
+import ./notices { Notice }
 import ./power { Misses, Verdict }
 import ./route
 
@@ -99,4 +100,13 @@ pub fn summary(berth_count: Int, failed_count: Int) -> Text {
 
   mark = if failed_count == 0 { "PASS" } else { "FAIL" }
   "{mark}: {berth_count.with_noun("berth", "berths")} checked, {failed_count.with_commas()} failed\n"
+}
+
+pub fn notice_line(notice: Notice) -> Text {
+  news = match notice.news {
+    :now_fails => "now fails"
+    :still_fails => "still fails"
+  }
+
+  "berth {notice.berth.text} {news}"
 }

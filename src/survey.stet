@@ -97,23 +97,11 @@ fn survey_pontoon(pontoon: Pontoon, edit users: Users, write: fn([u8]) fails io.
   failed_count
 }
 
-// In the order of the file.
-pub fn failing_berths(marina_layout: Layout) -> List<Berth> {
-  claim result.is_empty() == every_berth_passes(marina_layout)
-  claim result == marina_layout.pontoons.flat_map(pontoon => {
-    pontoon.berths.filter(berth => power.usable(berth, pontoon.sockets).size != 1)
-  })
-
-  marina_layout.pontoons.flat_map(pontoon => {
-    pontoon.berths.filter(berth => power.judge(berth, pontoon.sockets) is not :powered(_))
-  })
-}
-
 pub spec fn every_berth_passes(marina_layout: Layout) -> Bool {
   every pontoon in marina_layout.pontoons { has_one_socket_per_berth(pontoon) }
 }
 
-spec fn has_one_socket_per_berth(pontoon: Pontoon) -> Bool {
+pub spec fn has_one_socket_per_berth(pontoon: Pontoon) -> Bool {
   every berth in pontoon.berths { power.usable(berth, pontoon.sockets).size == 1 }
 }
 
