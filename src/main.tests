@@ -479,8 +479,9 @@ test "--assign goes on to the next amperage if the first is just out of reach" w
 
     """
   stdout = input.replace("P3a 32A", "P3a 32A for A1")
+  stderr = "berth A1 gets 32A, not 63A\n"
   with_tool(() => {
-    expect run_command("--assign -", input: input) == CommandResult { stdout }
+    expect run_command("--assign -", input: input) == CommandResult { stdout, stderr }
   })
 }
 
@@ -496,8 +497,9 @@ test "--assign moves no reservation for the sake of an earlier amperage" with sc
 
     """
   stdout = input.replace("P1b 16A", "P1b 16A for A1")
+  stderr = "berth A1 gets 16A, not 32A\n"
   with_tool(() => {
-    expect run_command("--assign -", input: input) == CommandResult { stdout }
+    expect run_command("--assign -", input: input) == CommandResult { stdout, stderr }
   })
 }
 
@@ -518,6 +520,40 @@ test "--assign counts an amperage where it's first listed, and then takes the le
   with_tool(() => {
     expect run_command("--assign -", input: input)
       == CommandResult { exit_code: 1, stdout, stderr: "berth A3 still fails\n" }
+  })
+}
+
+test "--assign says when a berth gives up its first amperage" with scenarios {
+  input = """
+    pontoon A length 30m \{
+      pedestal P at 0m \{ socket S 32A socket T 16A }
+      berth A1 at 1m cable 20m accepts 32A, 16A
+      berth A2 at 2m cable 20m accepts 32A
+    }
+
+    """
+  stdout = input.replace("S 32A", "S 32A for A2").replace("T 16A", "T 16A for A1")
+  stderr = "berth A1 gets 16A, not 32A\n"
+  with_tool(() => {
+    expect run_command("--assign -", input: input) == CommandResult { stdout, stderr }
+  })
+}
+
+test "--assign lists later amperages with failures, but not old reservations" with scenarios {
+  input = """
+    pontoon A length 60m \{
+      pedestal P1 at 10m \{ socket P1a 16A socket P1b 16A for A4 }
+      berth A1 at 50m cable 10m accepts 16A
+      berth A2 at 12m cable 10m accepts 63A, 32A, 16A
+      berth A3 at 55m cable 10m accepts 32A, 16A
+      berth A4 at 9m cable 10m accepts 32A, 16A
+    }
+
+    """
+  stdout = input.replace("P1a 16A", "P1a 16A for A2")
+  stderr = "berth A1 still fails\nberth A2 gets 16A, not 63A\nberth A3 still fails\n"
+  with_tool(() => {
+    expect run_command("--assign -", input: input) == CommandResult { exit_code: 1, stdout, stderr }
   })
 }
 
