@@ -609,23 +609,50 @@ test "--assign exits with 3 if its reader goes away" with scenarios {
   })
 }
 
-fn failing_in(report: Str) -> List<Text> {
-  report.lines().filter_map(line => "{try line.cut(':').0.strip_prefix("FAIL berth ")}")
+// What a report says of each berth, in order. `socket_line` is only used if it passes.
+data Entry { berth: Text, passes: Bool, first_amperage: Text, socket_line: Text }
+
+fn entries_in(text: Str) -> List<Entry> {
+  lines = text.lines()
+  var entries = List<Entry>()
+  for at, line in lines {
+    [mark, "berth", berth] = line.cut(':').0.words().list() else continue
+    accepted = lines[at + 1].cut_text(", accepts ").1 else panic("the facts come next")
+    entries.push(Entry {
+      berth,
+      passes: mark == "PASS",
+      first_amperage: accepted.cut(' ').0,
+      socket_line: lines[at + 2],
+    })
+  }
+
+  entries
 }
 
-test "--assign names just the berths that fail a check of its output, and which of them passed" (
-  _run: Int,
-) with scenarios {
+// What --assign should say of a berth, going by checks of its input and its output.
+fn news_of(before: Entry, after: Entry) -> Text? {
+  if not after.passes {
+    return if before.passes { "now fails" } else { "still fails" }
+  }
+
+  if before.passes and before.socket_line.contains(", reserved for ") { return none }
+  given = (after.socket_line.cut('(').1 else panic("it has an amperage")).cut(',').0
+  if given == after.first_amperage { none } else { "gets {given}, not {after.first_amperage}" }
+}
+
+test "--assign tells of just the berths that fail, or that it gave a later amperage" (_run: Int)
+    with scenarios {
   written = samples.draw()
   with_tool(() => {
     ran = run_command("--assign -", input: written.text)
     checked = run_command("-", input: ran.stdout)
-    failed = failing_in(run_command("-", input: written.text).stdout)
-    lines = failing_in(checked.stdout).map(name => {
-      "berth {name} {if failed.has(name) { "still" } else { "now" }} fails\n"
-    })
+    before = entries_in(run_command("-", input: written.text).stdout)
+    var expected = ""
+    for at, after in entries_in(checked.stdout) {
+      if news_of(before[at], after) is some(news) { expected.add("berth {after.berth} {news}\n") }
+    }
 
-    expect ran.stderr == lines.join("")
+    expect ran.stderr == expected
     expect ran.exit_code == checked.exit_code and checked.stderr == ""
     expect not checked.stdout.contains("WARNING")
   })
