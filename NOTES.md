@@ -24,7 +24,8 @@ None.
 9. The order of my berth's amperages never changes the verdict of a check.
 10. If my berth's reservation fails and an unreserved socket would do, I'm shown the nearest one.
 11. If my berth passes without sharing a socket, it still passes on that socket after `--assign`.
-12. `--assign` says `still fails` only of a berth that failed before.
+12. `--assign` tells me of every berth that it gives a later amperage, and says `still fails` only
+    of a berth that failed before.
 
 ## Other rules
 - A cable that's exactly as long as the run reaches. Nothing is allowed for slack, or for the width

@@ -23,6 +23,7 @@ import ./survey
 // socket, or if several share it, one of them does. A berth's `accepts` list is read as its
 // order of preference, so `accepts 32A, 16A` gets 32A even if a 16A socket is nearer, unless
 // every 32A socket in reach goes to another berth. After that, it uses the least cable in all.
+// It names each berth that it gives a later amperage, as in "berth A1 gets 16A, not 32A".
 // If any berths fail in the output, it names them and exits with 1.
 // One "now fails" if it lost a socket that it shared, and "still fails" if it failed before.
 // It changes no file.
@@ -150,7 +151,7 @@ fn give_notices(given: Layout, assigned: Layout) -> u8 {
 
   found = notices.between(given, assigned)
   for notice in found { io.print_error(report.notice_line(notice)) }
-  if found.is_empty() { 0 } else { 1 }
+  if found.any(notice => notice.is_failure()) { 1 } else { 0 }
 }
 
 fn refuse(file_name: Str, malformed: Malformed) -> u8 {

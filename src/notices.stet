@@ -1,20 +1,22 @@
 // Finds what `--assign` has to tell the designer, by comparing the layout that it read with the one
 // that it printed. They have the same berths in the same order.
 import ./layout { Layout }
-import ./marina { Berth, Name, Pontoon, Socket }
+import ./marina { Amperage, Berth, Name, Pontoon, Socket }
 import ./power
 import ./survey
 
-pub type News = now_fails | still_fails
+pub type News = later_amperage(given: Amperage, first: Amperage) | now_fails | still_fails
 
 pub data Notice { berth: Name, news: News }
+
+pub fn Notice.is_failure(self) -> Bool { @news is :now_fails | :still_fails }
 
 // In the order of the file.
 pub fn between(input: Layout, output: Layout) -> List<Notice> {
   claim result == range_list(0, output.pontoons.size)
-    .flat_map(at => { on_pontoon(input.pontoons[at], output.pontoons[at]) })
+    .flat_map(at => on_pontoon(input.pontoons[at], output.pontoons[at]))
 
-  claim result.is_empty() == survey.every_berth_passes(output)
+  claim result.any(notice => notice.is_failure()) != survey.every_berth_passes(output)
 
   if input.pontoons.size != output.pontoons.size { panic("only reservations were added") }
   var found = List<Notice>()
@@ -27,7 +29,7 @@ fn on_pontoon(input: Pontoon, output: Pontoon) -> List<Notice> {
     on_berth(input.berths[at], input.sockets, output.berths[at], output.sockets)
   })
 
-  claim result.is_empty() == survey.has_one_socket_per_berth(output)
+  claim result.any(notice => notice.is_failure()) != survey.has_one_socket_per_berth(output)
 
   if input.berths.size != output.berths.size { panic("only reservations were added") }
   var found = List<Notice>()
@@ -48,6 +50,28 @@ fn on_berth(was: Berth, had: [Socket], berth: Berth, sockets: [Socket]) -> Notic
   claim (result?.news == :still_fails)
     == (power.usable(was, had).size != 1 and power.usable(berth, sockets).size != 1)
 
-  if power.passes(berth, sockets) { return none }
-  Notice { berth: berth.name, news: if power.passes(was, had) { :now_fails } else { :still_fails } }
+  claim every given: Amperage {
+    every first: Amperage {
+      (result?.news == :later_amperage(given, first))
+        == (gained(was, had, berth, sockets)?.amperage == given
+          and berth.accepts.first() == first
+          and given != first)
+    }
+  }
+
+  if not power.passes(berth, sockets) {
+    news: News = if power.passes(was, had) { :now_fails } else { :still_fails }
+    return Notice { berth: berth.name, news }
+  }
+
+  own = try power.own_socket(berth, sockets)
+  preferred = try berth.accepts.first()
+  if own.amperage == preferred or power.own_socket(was, had) is not none { return none }
+  Notice { berth: berth.name, news: :later_amperage(own.amperage, preferred) }
+}
+
+// The reserved socket that the berth passes on, if it had no reservation before.
+spec fn gained(was: Berth, had: [Socket], berth: Berth, sockets: [Socket]) -> Socket? {
+  own = try power.reservation(berth, sockets)
+  if power.reservation(was, had) is none and power.fits(berth, own) { own } else { none }
 }

@@ -86,7 +86,7 @@ pub fn passes(berth: Berth, sockets: [Socket]) -> Bool {
   }
 }
 
-fn own_socket(berth: Berth, sockets: [Socket]) -> read Socket? {
+pub fn own_socket(berth: Berth, sockets: [Socket]) -> read Socket? {
   sockets.first_where(socket => socket.reserved_for is some(name) and name.text == berth.name.text)
 }
 

@@ -104,6 +104,7 @@ pub fn summary(berth_count: Int, failed_count: Int) -> Text {
 
 pub fn notice_line(notice: Notice) -> Text {
   news = match notice.news {
+    :later_amperage(given, first) => "gets {given}A, not {first}A"
     :now_fails => "now fails"
     :still_fails => "still fails"
   }
