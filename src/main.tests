@@ -77,8 +77,93 @@ test "berths that have the same socket pass, with a warning" with scenarios {
     ran = run_command("-", input: input)
     expect ran.exit_code == 0
     expect ran.stdout.ends_with(
-      "\n\nWARNING: socket S is shared by berths B, D\nPASS: 3 berths checked, 0 failed\n"
+      "\n\nWARNING: socket S is shared by berths B, D\n"
+        + "PASS: 3 berths checked, 0 failed, 1 socket shared\n"
     )
+  })
+}
+
+test "the last line doesn't hide a shared socket" with scenarios {
+  input = """
+    pontoon A length 30m \{
+      pedestal P at 0m \{ socket S 16A }
+      berth A1 at 1m cable 5m accepts 16A
+      berth A2 at 2m cable 5m accepts 16A
+    }
+
+    """
+  stdout = """
+    PASS berth A1: one suitable socket is in reach
+      at 1m on pontoon A, with 5m of cable, accepts 16A
+      socket: S (16A, pedestal P), 1m away, 4m to spare
+        1m along pontoon A, from 1m to 0m
+
+    PASS berth A2: one suitable socket is in reach
+      at 2m on pontoon A, with 5m of cable, accepts 16A
+      socket: S (16A, pedestal P), 2m away, 3m to spare
+        2m along pontoon A, from 2m to 0m
+
+    WARNING: socket S is shared by berths A1, A2
+    PASS: 2 berths checked, 0 failed, 1 socket shared
+
+    """
+  with_tool(() => {
+    expect run_command("-", input: input) == CommandResult { stdout }
+  })
+}
+
+test "the last line counts the sockets that are shared, and not their berths" with scenarios {
+  input = """
+    pontoon A length 60m \{
+      pedestal P1 at 0m \{ socket P1a 16A }
+      pedestal P2 at 30m \{ socket P2a 16A }
+      berth A1 at 1m cable 5m accepts 16A
+      berth A2 at 2m cable 5m accepts 16A
+      berth A3 at 3m cable 5m accepts 16A
+      berth A4 at 29m cable 5m accepts 16A
+      berth A5 at 32m cable 5m accepts 16A
+      berth A6 at 60m cable 5m accepts 16A
+    }
+
+    """
+  stdout = """
+    PASS berth A1: one suitable socket is in reach
+      at 1m on pontoon A, with 5m of cable, accepts 16A
+      socket: P1a (16A, pedestal P1), 1m away, 4m to spare
+        1m along pontoon A, from 1m to 0m
+
+    PASS berth A2: one suitable socket is in reach
+      at 2m on pontoon A, with 5m of cable, accepts 16A
+      socket: P1a (16A, pedestal P1), 2m away, 3m to spare
+        2m along pontoon A, from 2m to 0m
+
+    PASS berth A3: one suitable socket is in reach
+      at 3m on pontoon A, with 5m of cable, accepts 16A
+      socket: P1a (16A, pedestal P1), 3m away, 2m to spare
+        3m along pontoon A, from 3m to 0m
+
+    PASS berth A4: one suitable socket is in reach
+      at 29m on pontoon A, with 5m of cable, accepts 16A
+      socket: P2a (16A, pedestal P2), 1m away, 4m to spare
+        1m along pontoon A, from 29m to 30m
+
+    PASS berth A5: one suitable socket is in reach
+      at 32m on pontoon A, with 5m of cable, accepts 16A
+      socket: P2a (16A, pedestal P2), 2m away, 3m to spare
+        2m along pontoon A, from 32m to 30m
+
+    FAIL berth A6: no suitable socket is in reach
+      at 60m on pontoon A, with 5m of cable, accepts 16A
+      nearest miss: P2a (16A, pedestal P2), 30m away, 25m too far
+        30m along pontoon A, from 60m to 30m
+
+    WARNING: socket P1a is shared by berths A1, A2, A3
+    WARNING: socket P2a is shared by berths A4, A5
+    FAIL: 6 berths checked, 1 failed, 2 sockets shared
+
+    """
+  with_tool(() => {
+    expect run_command("-", input: input) == CommandResult { exit_code: 1, stdout }
   })
 }
 
