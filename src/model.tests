@@ -23,8 +23,15 @@ pub fn outcome(sample: Sample) -> Outcome {
   failed_count = berth_count - powered.size
   passes = failed_count == 0
   checked = if berth_count == 1 { "1 berth" } else { "{berth_count} berths" }
-  summary = "{if passes { "PASS" } else { "FAIL" }}: {checked} checked, {failed_count} failed\n"
-  Outcome { report: report + warnings(powered) + summary, passes }
+  summary = "{if passes { "PASS" } else { "FAIL" }}: {checked} checked, {failed_count} failed"
+  warned = warnings(powered)
+  shared = match warned.count("\n") {
+    0 => ""
+    1 => ", 1 socket shared"
+    count => ", {count} sockets shared"
+  }
+
+  Outcome { report: "{report}{warned}{summary}{shared}\n", passes }
 }
 
 // A berth with a reservation is judged by that socket alone.
