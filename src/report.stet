@@ -95,11 +95,15 @@ pub fn sharing_warning(socket: Str, berths: [Text]) -> Text {
   "WARNING: socket {socket} is shared by berths {berths.join(", ")}\n"
 }
 
-pub fn summary(berth_count: Int, failed_count: Int) -> Text {
+pub fn summary(berth_count: Int, failed_count: Int, shared_count: Int) -> Text {
   claim result.starts_with(if failed_count == 0 { "PASS" } else { "FAIL" })
+  claim result.ends_with(if shared_count == 0 { " failed\n" } else { " shared\n" })
 
   mark = if failed_count == 0 { "PASS" } else { "FAIL" }
-  "{mark}: {berth_count.with_noun("berth", "berths")} checked, {failed_count.with_commas()} failed\n"
+  checked = berth_count.with_noun("berth", "berths")
+  counts = "{mark}: {checked} checked, {failed_count.with_commas()} failed"
+  if shared_count == 0 { return "{counts}\n" }
+  "{counts}, {shared_count.with_noun("socket", "sockets")} shared\n"
 }
 
 pub fn notice_line(notice: Notice) -> Text {

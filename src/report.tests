@@ -80,5 +80,9 @@ test "a berth that fails is shown the nearest free socket that would do, if any"
   }
 }
 
-expect summary(1, 0) == "PASS: 1 berth checked, 0 failed\n"
-expect summary(5, 2) == "FAIL: 5 berths checked, 2 failed\n"
+expect summary(1, 0, 0) == "PASS: 1 berth checked, 0 failed\n"
+expect summary(5, 2, 0) == "FAIL: 5 berths checked, 2 failed\n"
+expect summary(2, 0, 1) == "PASS: 2 berths checked, 0 failed, 1 socket shared\n"
+
+expect summary(4000, 1000, 1500)
+  == "FAIL: 4,000 berths checked, 1,000 failed, 1,500 sockets shared\n"

@@ -39,10 +39,13 @@ pub fn run(marina_layout: Layout, write: fn([u8]) fails io.Error) -> Bool {
 
   // The summary is made from the true counts.
   claim if succeeds { report.summary called }
-  claim before report.summary(berth_count, failed_count) {
+  claim before report.summary(berth_count, failed_count, shared_count) {
     berth_count == marina_layout.pontoons.sum(pontoon => pontoon.berths.size)
       and failed_count == marina_layout.pontoons.sum(pontoon => failing_count(pontoon))
+      and shared_count == report.sharing_warning.calls.size
   }
+
+  claim before report.sharing_warning(_, _) { report.summary never called }
 
   var berth_count = 0, failed_count = 0, users = Users()
   for at, pontoon in marina_layout.pontoons {
@@ -58,11 +61,15 @@ pub fn run(marina_layout: Layout, write: fn([u8]) fails io.Error) -> Bool {
     failed_count += survey_pontoon(pontoon, edit users, write)
   }
 
+  var shared_count = 0
   for socket, berths in users {
-    if berths.size > 1 { write(report.sharing_warning(socket, berths)) }
+    if berths.size > 1 {
+      write(report.sharing_warning(socket, berths))
+      shared_count += 1
+    }
   }
 
-  write(report.summary(berth_count, failed_count))
+  write(report.summary(berth_count, failed_count, shared_count))
   failed_count == 0
 }
 
