@@ -755,3 +755,10 @@ test "the help says what the order of a berth's amperages means" with scenarios 
     expect run_command("--help").stdout.contains("order of preference")
   })
 }
+
+test "the help says that --assign's output must go to a new file, and why" with scenarios {
+  with_tool(() => {
+    help = run_command("--help").stdout
+    expect help.contains("must go to a new file") and help.contains("would empty the input")
+  })
+}
