@@ -26,7 +26,9 @@ import ./survey
 // It names each berth that it gives a later amperage, as in "berth A1 gets 16A, not 32A".
 // If any berths fail in the output, it names them and exits with 1.
 // One "now fails" if it lost a socket that it shared, and "still fails" if it failed before.
-// It changes no file.
+//
+// It writes no file. Its output must go to a new file, since `>` would empty the input before it's
+// read, and your layout would be lost.
 // Example: pontoon --assign dock.marina > assigned.marina
 data Options {
   assign: Bool,          // print the layout with reservations added, in place of the report
