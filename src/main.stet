@@ -14,9 +14,11 @@ import ./report
 import ./survey
 
 // Checks that each berth's cable reaches exactly one suitable socket.
+// Berths that share their one socket pass with a warning, and the last line counts such sockets.
 //
 // To reserve a socket for a berth on its pontoon, end it with `for` and the berth's name.
 // That berth is then judged by that socket alone, and no other berth can use it.
+// If it doesn't fit, the berth fails, and is shown the nearest unreserved socket that would do.
 // Example: socket P1a 16A for A1
 //
 // --assign reserves sockets for as many more berths as it can. A berth that passes keeps its

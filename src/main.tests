@@ -762,3 +762,12 @@ test "the help says that --assign's output must go to a new file, and why" with 
     expect help.contains("must go to a new file") and help.contains("would empty the input")
   })
 }
+
+test "the help explains a failed reservation, a shared socket and --assign's messages"
+    with scenarios {
+  topics = ["nearest unreserved", "last line", "keeps its", "now fails", "still fails", "not 32A"]
+  with_tool(() => {
+    help = run_command("--help").stdout
+    for topic in topics { expect help.contains(topic) }
+  })
+}
