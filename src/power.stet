@@ -64,9 +64,9 @@ pub fn judge(berth: Berth, sockets: [Socket]) -> Verdict {
 
   if candidates.first_where(socket => socket.reserved_for is not none) is some(own) {
     if accepts(berth, own) and is_in_reach(berth, own) { return :powered(own) }
-    unreserved = candidates.filter(socket => socket.reserved_for is none)
-    prove unreserved == unreserved_fits(berth, sockets)
-    return :reserved_miss(own, nearest_of(unreserved, berth))
+    prove candidates.filter(socket => socket.reserved_for is none)
+      == unreserved_fits(berth, sockets)
+    return :reserved_miss(own, nearest_unreserved(berth, candidates))
   }
 
   match candidates {
@@ -99,12 +99,23 @@ pub proof fn order_is_ignored(berth: Berth, reordered: Berth, sockets: [Socket])
 
   claim usable(reordered, sockets) == usable(berth, sockets)
   claim judge(reordered, sockets) == judge(berth, sockets)
+
+  prove every socket: Socket { accepts(reordered, socket) == accepts(berth, socket) }
+  prove every socket: Socket { fits(reordered, socket) == fits(berth, socket) }
+  prove every among: List<Socket> {
+    nearest_unreserved(reordered, among) == nearest_unreserved(berth, among)
+  }
+
+  prove nearest_misses(reordered, sockets) == nearest_misses(berth, sockets)
 }
 
-fn nearest_of(sockets: [Socket], berth: Berth) -> Socket? {
-  claim is_first_nearest(result, berth, sockets)
+// Filtering them first would copy them, which takes as long again as the rest of a verdict.
+fn nearest_unreserved(berth: Berth, sockets: [Socket]) -> Socket? {
+  claim is_first_nearest(result, berth, sockets.filter(socket => socket.reserved_for is none))
 
-  sockets.min_by(socket => cable_needed(berth, socket))
+  best =
+    try sockets.min_by(socket => (socket.reserved_for is not none, cable_needed(berth, socket)))
+  if best.reserved_for is none { best } else { none }
 }
 
 fn nearest_misses(berth: Berth, sockets: [Socket]) -> Misses {
