@@ -75,3 +75,15 @@ sed "s/accepts .*/accepts $(seq -s 'A, ' 500)A/" choosy | timeout 10 "$PROGRAM" 
 expect_end 0 'PASS: 500 berths checked, 0 failed' < assigned
 
 marina 200 100 50m | "$PROGRAM" --assign - | expect_end 0 'PASS: 20,000 berths checked, 0 failed'
+
+# Each finger gains a second berth, which shares its socket and would rather have 32A.
+marina 200 100 6m | sed 's/^berth B\(.*\)16A }/berth C\1 32A, 16A &/' > doubled
+expect_end 0 'PASS: 40,000 berths checked, 0 failed, 20,000 sockets shared' < doubled
+"$PROGRAM" --assign doubled > assigned 2> notices || [ $? = 1 ]
+[ "$(grep -c '^berth C.* gets 16A, not 32A$' notices)" = 20000 ]
+[ "$(grep -c '^berth B.* now fails$' notices)" = 20000 ]
+
+# Every berth's reservation is of the wrong amperage, and it reaches every other socket.
+crowd 2000 2000 | sed 's/socket S\([0-9]*\) 16A/& socket R\1 63A for B\1/' |
+  expect_end 1 'FAIL: 2,000 berths checked, 2,000 failed'
+[ "$(grep -c '^  unreserved in reach: S0 ' out)" = 2000 ]
