@@ -1,4 +1,6 @@
 # Reviews
+The six points for the owner below were settled by the ticket "Five answers that could lead to a
+wrong order". README.md says what the program does now.
 
 ## 2027-01-06, of 0c64421
 **No bug was found.**
