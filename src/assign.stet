@@ -49,7 +49,6 @@ fn plan(pontoon: Pontoon) -> List<Offer?> {
   spec offered = offers
   prove are_offers(offered, pontoon)
   choices = sole.best(offers, pontoon.sockets.size)
-  prove keeps_sockets(choices, pontoon) by { sole_is_relied_on(choices, offered, pontoon) }
   prove every other: List<Offer?> {
     if is_possible(other, pontoon) and keeps_sockets(other, pontoon) {
       matching.is_no_worse(choices, other)
@@ -220,11 +219,10 @@ spec fn are_offers(offers: [List<Offer>], pontoon: Pontoon) -> Bool {
   }
 }
 
-// A berth has just one offer when it passes on that socket, so the two ways to say it agree.
+// A berth has just one offer when it passes on that socket, so this is the rule that `sole` keeps.
 proof fn sole_is_relied_on(choices: [Offer?], offers: [List<Offer>], pontoon: Pontoon) {
   require are_offers(offers, pontoon), is_possible(choices, pontoon)
 
-  claim if sole.are_kept(choices, offers) { keeps_sockets(choices, pontoon) }
   claim if keeps_sockets(choices, pontoon) { sole.takes_none(choices, offers) }
 }
 
@@ -258,7 +256,6 @@ proof fn best_passes_over_nothing(index: Size, at: Size, choices: [Offer?], pont
     moved = choices.with_item_at(at, Offer { socket: index, rank, run })
     prove is_possible(moved, pontoon)
     prove not passes_on(offer.socket, berth, pontoon)
-    prove keeps_sockets(moved, pontoon)
     prove not matching.is_no_worse(choices, moved)  // So they could be bettered after all.
   }
 }

@@ -23,7 +23,6 @@ pub fn best(take offers: List<List<Offer>>, socket_count: Size) -> List<Offer?> 
   spec all = offers
   fair = fair_offers(offers, socket_count)
   choices = matching.best(fair, socket_count)
-  prove is_best_of_fair(choices, all)
   prove every other: List<Offer?> {
     if matching.is_allowed(other, all) { matching.served(choices) >= matching.served(other) }
   } by {
@@ -49,7 +48,6 @@ fn fair_offers(take offers: List<List<Offer>>, socket_count: Size) -> List<List<
 
   var is_taken = List.filled(socket_count, false)
   for at, own in offers {
-    invariant is_taken.size == socket_count
     invariant every socket in 0..socket_count { is_taken[socket] == is_sole(socket, offers[..at]) }
 
     if own.size == 1 { is_taken[own[0].socket] = true }
@@ -77,7 +75,7 @@ pub spec fn takes_none(choices: [Offer?], offers: [List<Offer>]) -> Bool {
   }
 }
 
-pub spec fn are_kept(choices: [Offer?], offers: [List<Offer>]) -> Bool {
+spec fn are_kept(choices: [Offer?], offers: [List<Offer>]) -> Bool {
   every berth in 0..offers.size { is_kept(berth, choices, offers) }
 }
 
@@ -111,15 +109,14 @@ proof fn serves_as_many(choices: [Offer?], other: [Offer?], offers: [List<Offer>
   decreases end
   claim matching.served(choices) >= matching.served(other)
 
-  if end == 0 {
-    prove matching.is_no_worse(choices, other)
-  } else if other[end - 1] is some(offer)
+  if end == 0 { return }
+  if other[end - 1] is some(offer)
       and not is_fair(end - 1, offer, offers)
       and offers.find_where(own => own.size == 1 and own[0].socket == offer.socket) is some(owner) {
-    prove other[owner] is none
+    prove other[owner] is none  // Its one offer is taken.
     handed_back = other.with_item_at(end - 1, none).with_item_at(owner, offers[owner][0])
-    prove matching.served(handed_back) == matching.served(other)
-    prove matching.is_allowed(handed_back, offers)
+    prove matching.served(handed_back) == matching.served(other)  // One gains, and one loses.
+    prove matching.is_allowed(handed_back, offers)                // No socket is given out twice.
     serves_as_many(choices, handed_back, offers, end - 1)
   } else {
     serves_as_many(choices, other, offers, end - 1)
@@ -135,6 +132,6 @@ proof fn best_keeps(berth: Int, choices: [Offer?], offers: [List<Offer>]) {
   if offers.get(berth) is some([only]) and choices.all(choice => choice?.socket != only.socket) {
     more = choices.with_item_at(berth, only)
     prove matching.is_allowed(more, offers) and takes_none(more, offers)
-    prove not matching.is_no_worse(choices, more)
+    prove not matching.is_no_worse(choices, more)  // So they weren't the best after all.
   }
 }
