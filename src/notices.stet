@@ -59,15 +59,17 @@ fn on_berth(was: Berth, had: [Socket], berth: Berth, sockets: [Socket]) -> Notic
     }
   }
 
-  if not power.passes(berth, sockets) {
-    news: News = if power.passes(was, had) { :now_fails } else { :still_fails }
-    return Notice { berth: berth.name, news }
+  // Most berths pass on a reservation, and this way their sockets are only searched once.
+  if power.own_socket(berth, sockets) is some(own)
+      and power.accepts(berth, own)
+      and power.is_in_reach(berth, own) {
+    preferred = try berth.accepts.first()
+    if own.amperage == preferred or power.own_socket(was, had) is not none { return none }
+    return Notice { berth: berth.name, news: :later_amperage(own.amperage, preferred) }
   }
 
-  own = try power.own_socket(berth, sockets)
-  preferred = try berth.accepts.first()
-  if own.amperage == preferred or power.own_socket(was, had) is not none { return none }
-  Notice { berth: berth.name, news: :later_amperage(own.amperage, preferred) }
+  if power.passes(berth, sockets) { return none }
+  Notice { berth: berth.name, news: if power.passes(was, had) { :now_fails } else { :still_fails } }
 }
 
 // The reserved socket that the berth passes on, if it had no reservation before.
