@@ -21,9 +21,21 @@ const malformed = """
   }
   """
 
+// For a test that needs the machine itself. It has the files `good` and `malformed`.
 fn with_tool(scene: fn()) {
   scenarios.run(main, autostart: false, files: [("good", good), ("malformed", malformed)], scene)
 }
+
+// Runs one command, on a new machine.
+fn run_tool(arguments: Str, input: [u8] = []) -> CommandResult {
+  var ran: CommandResult? = none
+  with_tool(() => ran = run_command(arguments, input: input))
+  ran else panic("the scene has run")
+}
+
+fn run_check(input: [u8]) -> CommandResult { run_tool("-", input) }
+
+fn run_assign(input: [u8]) -> CommandResult { run_tool("--assign -", input) }
 
 test "a marina whose berths all pass exits with 0" with scenarios {
   report = """
@@ -36,20 +48,16 @@ test "a marina whose berths all pass exits with 0" with scenarios {
     PASS: 1 berth checked, 0 failed
 
     """
-  with_tool(() => {
-    expect run_command("good") == CommandResult { stdout: report }
-    expect run_command("-", input: good) == CommandResult { stdout: report }
-  })
+  expect run_tool("good") == CommandResult { stdout: report }
+  expect run_check(good) == CommandResult { stdout: report }
 }
 
 test "a berth can't use another pontoon's socket, and one failure fails the marina" with scenarios {
   island = `pontoon Z length 60m { berth C at 18m cable 99m accepts 16A }`
-  with_tool(() => {
-    ran = run_command("-", input: "{island}\n{good}")
-    expect ran.exit_code == 1 and ran.stderr == ""
-    expect ran.stdout.starts_with("FAIL berth C: no suitable socket is in reach\n")
-    expect ran.stdout.ends_with("\nFAIL: 2 berths checked, 1 failed\n")
-  })
+  ran = run_check("{island}\n{good}")
+  expect ran.exit_code == 1 and ran.stderr == ""
+  expect ran.stdout.starts_with("FAIL berth C: no suitable socket is in reach\n")
+  expect ran.stdout.ends_with("\nFAIL: 2 berths checked, 1 failed\n")
 }
 
 test "a malformed file gets its problems and no verdicts, though its berth would pass"
@@ -59,9 +67,7 @@ test "a malformed file gets its problems and no verdicts, though its berth would
     malformed:2:30: the name A is already used at line 1, column 9
 
     """
-  with_tool(() => {
-    expect run_command("malformed") == CommandResult { exit_code: 2, stderr }
-  })
+  expect run_tool("malformed") == CommandResult { exit_code: 2, stderr }
 }
 
 test "berths that have the same socket pass, with a warning" with scenarios {
@@ -73,14 +79,12 @@ test "berths that have the same socket pass, with a warning" with scenarios {
       berth D at 9m cable 10m accepts 16A
     }
     """
-  with_tool(() => {
-    ran = run_command("-", input: input)
-    expect ran.exit_code == 0
-    expect ran.stdout.ends_with(
-      "\n\nWARNING: socket S is shared by berths B, D\n"
-        + "PASS: 3 berths checked, 0 failed, 1 socket shared\n"
-    )
-  })
+  ran = run_check(input)
+  expect ran.exit_code == 0
+  expect ran.stdout.ends_with(
+    "\n\nWARNING: socket S is shared by berths B, D\n"
+      + "PASS: 3 berths checked, 0 failed, 1 socket shared\n"
+  )
 }
 
 test "the last line doesn't hide a shared socket" with scenarios {
@@ -107,9 +111,7 @@ test "the last line doesn't hide a shared socket" with scenarios {
     PASS: 2 berths checked, 0 failed, 1 socket shared
 
     """
-  with_tool(() => {
-    expect run_command("-", input: input) == CommandResult { stdout }
-  })
+  expect run_check(input) == CommandResult { stdout }
 }
 
 test "the last line counts the sockets that are shared, and not their berths" with scenarios {
@@ -162,37 +164,28 @@ test "the last line counts the sockets that are shared, and not their berths" wi
     FAIL: 6 berths checked, 1 failed, 2 sockets shared
 
     """
-  with_tool(() => {
-    expect run_command("-", input: input) == CommandResult { exit_code: 1, stdout }
-  })
+  expect run_check(input) == CommandResult { exit_code: 1, stdout }
 }
 
 test "an empty file is malformed, but a pontoon may have no berths" with scenarios {
-  with_tool(() => {
-    stderr = "-:1:1: expected `pontoon`, found the end of the file\n"
-    expect run_command("-") == CommandResult { exit_code: 2, stderr }
-    expect run_command("-", input: `pontoon A length 1m {}`)
-      == CommandResult { stdout: "PASS: 0 berths checked, 0 failed\n" }
-  })
+  stderr = "-:1:1: expected `pontoon`, found the end of the file\n"
+  expect run_check("") == CommandResult { exit_code: 2, stderr }
+  expect run_check(`pontoon A length 1m {}`)
+    == CommandResult { stdout: "PASS: 0 berths checked, 0 failed\n" }
 }
 
 test "a byte that isn't UTF-8 is refused, unless it's in a comment" with scenarios {
   latin_1_letter: List<u8> = [0xe5]
-  with_tool(() => {
-    expect run_command("-", input: concat([good, "# K", latin_1_letter])).exit_code == 0
-    stderr = "-:1:9: expected a name made of letters, digits and - _ . /, found `K\u{fffd}`\n"
-    expect run_command("-", input: concat(["pontoon K", latin_1_letter]))
-      == CommandResult { exit_code: 2, stderr }
-  })
+  expect run_check(concat([good, "# K", latin_1_letter])).exit_code == 0
+  stderr = "-:1:9: expected a name made of letters, digits and - _ . /, found `K\u{fffd}`\n"
+  expect run_check(concat(["pontoon K", latin_1_letter])) == CommandResult { exit_code: 2, stderr }
 }
 
 test "a cut-off character in a comment doesn't hide the next line" with scenarios {
   first_byte: List<u8> = [each(0xc3, 0xe5, 0xf0)]
   berth = "\nberth B at 0m cable 1m accepts 16A\n}"
-  with_tool(() => {
-    ran = run_command("-", input: concat([`pontoon A length 1m { # `, first_byte, berth]))
-    expect ran.exit_code == 1 and ran.stdout.ends_with("FAIL: 1 berth checked, 1 failed\n")
-  })
+  ran = run_check(concat([`pontoon A length 1m { # `, first_byte, berth]))
+  expect ran.exit_code == 1 and ran.stdout.ends_with("FAIL: 1 berth checked, 1 failed\n")
 }
 
 test "a line break in a file's name doesn't split its messages" with scenarios {
@@ -204,12 +197,10 @@ test "a line break in a file's name doesn't split its messages" with scenarios {
 }
 
 test "a file has to be named, and has to be there" with scenarios {
-  with_tool(() => {
-    expect run_command("").exit_code == 2
-    expect run_command("x")
-      == CommandResult { exit_code: 2, stderr: "pontoon: \"x\": no such file or folder\n" }
-    expect run_command("--help").stdout.contains("usage")
-  })
+  expect run_tool("").exit_code == 2
+  expect run_tool("x")
+    == CommandResult { exit_code: 2, stderr: "pontoon: \"x\": no such file or folder\n" }
+  expect run_tool("--help").stdout.contains("usage")
 }
 
 test "a reader that goes away ends the tool with 141" with scenarios {
@@ -231,24 +222,19 @@ test "a generated file gets the model's report, or its problems, and their exit 
     CommandResult { exit_code: 2, stderr: lines.join("") }
   }
 
-  with_tool(() => { expect run_command("-", input: written.text) == expected })
+  expect run_check(written.text) == expected
 }
 
 test "a pasted space that can't be seen is shown in the message that refuses it" with scenarios {
-  with_tool(() => {
-    stderr = "-:1:11: expected `length`, found `length<U+200B>`\n"
-    expect run_command("-", input: "pontoon A length\u{200b} 1m \{}")
-      == CommandResult { exit_code: 2, stderr }
-  })
+  stderr = "-:1:11: expected `length`, found `length<U+200B>`\n"
+  expect run_check("pontoon A length\u{200b} 1m \{}") == CommandResult { exit_code: 2, stderr }
 }
 
 test "a berth that an editor shows below a comment isn't passed unchecked" with scenarios {
   input = "pontoon A length 1m \{ # east\u{2028} berth B at 0m cable 1m accepts 16A\n}"
   expected = "`finger`, `pedestal`, `berth` or the `}` of pontoon A"
-  with_tool(() => {
-    expect run_command("-", input: input)
-      == CommandResult { exit_code: 2, stderr: "-:1:29: expected {expected}, found `<U+2028>`\n" }
-  })
+  expect run_check(input)
+    == CommandResult { exit_code: 2, stderr: "-:1:29: expected {expected}, found `<U+2028>`\n" }
 }
 
 test "reservations give each berth its own socket, and leave the rest to the others"
@@ -285,9 +271,7 @@ test "reservations give each berth its own socket, and leave the rest to the oth
     PASS: 3 berths checked, 0 failed
 
     """
-  with_tool(() => {
-    expect run_command("-", input: input) == CommandResult { stdout }
-  })
+  expect run_check(input) == CommandResult { stdout }
 }
 
 test "a reservation that's too far or of the wrong amperage fails, whatever else is near"
@@ -318,9 +302,7 @@ test "a reservation that's too far or of the wrong amperage fails, whatever else
     FAIL: 2 berths checked, 2 failed
 
     """
-  with_tool(() => {
-    expect run_command("-", input: input) == CommandResult { exit_code: 1, stdout }
-  })
+  expect run_check(input) == CommandResult { exit_code: 1, stdout }
 }
 
 test "a stale reservation doesn't hide a free socket" with scenarios {
@@ -343,9 +325,7 @@ test "a stale reservation doesn't hide a free socket" with scenarios {
     FAIL: 1 berth checked, 1 failed
 
     """
-  with_tool(() => {
-    expect run_command("-", input: input) == CommandResult { exit_code: 1, stdout }
-  })
+  expect run_check(input) == CommandResult { exit_code: 1, stdout }
 }
 
 test "a failed reservation is shown only the nearest free socket that fits, if any" with scenarios {
@@ -376,9 +356,7 @@ test "a failed reservation is shown only the nearest free socket that fits, if a
     FAIL: 2 berths checked, 2 failed
 
     """
-  with_tool(() => {
-    expect run_command("-", input: input) == CommandResult { exit_code: 1, stdout }
-  })
+  expect run_check(input) == CommandResult { exit_code: 1, stdout }
 }
 
 test "another berth's socket can be the nearest miss" with scenarios {
@@ -406,9 +384,7 @@ test "another berth's socket can be the nearest miss" with scenarios {
     FAIL: 2 berths checked, 1 failed
 
     """
-  with_tool(() => {
-    expect run_command("-", input: input) == CommandResult { exit_code: 1, stdout }
-  })
+  expect run_check(input) == CommandResult { exit_code: 1, stdout }
 }
 
 test "a socket can't be reserved for another pontoon's berth" with scenarios {
@@ -421,9 +397,7 @@ test "a socket can't be reserved for another pontoon's berth" with scenarios {
     pontoon B length 20m \{ berth B1 at 5m cable 10m accepts 16A }
     """
   stderr = "-:3:24: berth B1 is on pontoon B, but this socket is on pontoon A\n"
-  with_tool(() => {
-    expect run_command("-", input: input) == CommandResult { exit_code: 2, stderr }
-  })
+  expect run_check(input) == CommandResult { exit_code: 2, stderr }
 }
 
 test "--assign serves the most berths, and keeps comments, gaps and line ends" with scenarios {
@@ -439,9 +413,7 @@ test "--assign serves the most berths, and keeps comments, gaps and line ends" w
     "}",
   ].join("\r\n")
   stdout = input.replace("P1a 16A", "P1a 16A for A2").replace("P2a\t16A", "P2a\t16A for A1")
-  with_tool(() => {
-    expect run_command("--assign -", input: input) == CommandResult { stdout }
-  })
+  expect run_assign(input) == CommandResult { stdout }
 }
 
 test "--assign takes the least cable, and leaves the file as it was" with scenarios {
@@ -476,10 +448,7 @@ test "--assign keeps a reservation, and names the berth that's left out" with sc
 
     """
   stdout = input.replace("P1b 16A", "P1b 16A for A3")
-  with_tool(() => {
-    expect run_command("--assign -", input: input)
-      == CommandResult { exit_code: 1, stdout, stderr: "berth A2 now fails\n" }
-  })
+  expect run_assign(input) == CommandResult { exit_code: 1, stdout, stderr: "berth A2 now fails\n" }
 }
 
 test "--assign leaves a berth that passed its socket" with scenarios {
@@ -495,9 +464,7 @@ test "--assign leaves a berth that passed its socket" with scenarios {
     """
   stdout = input.replace("S 16A", "S 16A for A1").replace("T 16A", "T 16A for A3")
   stderr = "berth A2 still fails\n"
-  with_tool(() => {
-    expect run_command("--assign -", input: input) == CommandResult { exit_code: 1, stdout, stderr }
-  })
+  expect run_assign(input) == CommandResult { exit_code: 1, stdout, stderr }
 }
 
 test "--assign says that a berth that lost a shared socket now fails" with scenarios {
@@ -514,9 +481,7 @@ test "--assign says that a berth that lost a shared socket now fails" with scena
     """
   stdout = input.replace("S 16A", "S 16A for A4").replace("T 16A", "T 16A for A3")
   stderr = "berth A1 now fails\nberth A2 still fails\n"
-  with_tool(() => {
-    expect run_command("--assign -", input: input) == CommandResult { exit_code: 1, stdout, stderr }
-  })
+  expect run_assign(input) == CommandResult { exit_code: 1, stdout, stderr }
 }
 
 test "--assign gives each berth the amperage that it lists first, whatever its size"
@@ -531,9 +496,7 @@ test "--assign gives each berth the amperage that it lists first, whatever its s
 
     """
   stdout = input.replace("P1b 32A", "P1b 32A for A1").replace("P2b 16A", "P2b 16A for A2")
-  with_tool(() => {
-    expect run_command("--assign -", input: input) == CommandResult { stdout }
-  })
+  expect run_assign(input) == CommandResult { stdout }
 }
 
 test "--assign prefers the first amperage to a nearer socket" with scenarios {
@@ -548,9 +511,7 @@ test "--assign prefers the first amperage to a nearer socket" with scenarios {
 
     """
   stdout = input.replace("P1a 32A", "P1a 32A for A1")
-  with_tool(() => {
-    expect run_command("--assign -", input: input) == CommandResult { stdout }
-  })
+  expect run_assign(input) == CommandResult { stdout }
 }
 
 test "--assign goes on to the next amperage if the first is just out of reach" with scenarios {
@@ -565,9 +526,7 @@ test "--assign goes on to the next amperage if the first is just out of reach" w
     """
   stdout = input.replace("P3a 32A", "P3a 32A for A1")
   stderr = "berth A1 gets 32A, not 63A\n"
-  with_tool(() => {
-    expect run_command("--assign -", input: input) == CommandResult { stdout, stderr }
-  })
+  expect run_assign(input) == CommandResult { stdout, stderr }
 }
 
 test "--assign moves no reservation for the sake of an earlier amperage" with scenarios {
@@ -583,9 +542,7 @@ test "--assign moves no reservation for the sake of an earlier amperage" with sc
     """
   stdout = input.replace("P1b 16A", "P1b 16A for A1")
   stderr = "berth A1 gets 16A, not 32A\n"
-  with_tool(() => {
-    expect run_command("--assign -", input: input) == CommandResult { stdout, stderr }
-  })
+  expect run_assign(input) == CommandResult { stdout, stderr }
 }
 
 test "--assign counts an amperage where it's first listed, and then takes the least cable"
@@ -602,10 +559,8 @@ test "--assign counts an amperage where it's first listed, and then takes the le
 
     """
   stdout = input.replace("P1a 32A", "P1a 32A for A2").replace("P3a 32A", "P3a 32A for A1")
-  with_tool(() => {
-    expect run_command("--assign -", input: input)
-      == CommandResult { exit_code: 1, stdout, stderr: "berth A3 still fails\n" }
-  })
+  expect run_assign(input)
+    == CommandResult { exit_code: 1, stdout, stderr: "berth A3 still fails\n" }
 }
 
 test "--assign says when a berth gives up its first amperage" with scenarios {
@@ -619,9 +574,7 @@ test "--assign says when a berth gives up its first amperage" with scenarios {
     """
   stdout = input.replace("S 32A", "S 32A for A2").replace("T 16A", "T 16A for A1")
   stderr = "berth A1 gets 16A, not 32A\n"
-  with_tool(() => {
-    expect run_command("--assign -", input: input) == CommandResult { stdout, stderr }
-  })
+  expect run_assign(input) == CommandResult { stdout, stderr }
 }
 
 test "--assign lists later amperages with failures, but not old reservations" with scenarios {
@@ -637,9 +590,7 @@ test "--assign lists later amperages with failures, but not old reservations" wi
     """
   stdout = input.replace("P1a 16A", "P1a 16A for A2")
   stderr = "berth A1 still fails\nberth A2 gets 16A, not 63A\nberth A3 still fails\n"
-  with_tool(() => {
-    expect run_command("--assign -", input: input) == CommandResult { exit_code: 1, stdout, stderr }
-  })
+  expect run_assign(input) == CommandResult { exit_code: 1, stdout, stderr }
 }
 
 test "a check doesn't choose between a berth's amperages" with scenarios {
@@ -661,9 +612,7 @@ test "a check doesn't choose between a berth's amperages" with scenarios {
     FAIL: 1 berth checked, 1 failed
 
     """
-  with_tool(() => {
-    expect run_command("-", input: input) == CommandResult { exit_code: 1, stdout }
-  })
+  expect run_check(input) == CommandResult { exit_code: 1, stdout }
 }
 
 test "--assign refuses a file just as a check does" with scenarios {
@@ -677,13 +626,9 @@ test "--assign refuses a file just as a check does" with scenarios {
     }
 
     """
-  with_tool(() => {
-    stderr = "-:4:24: socket P1a is already reserved for berth A1\n"
-    expect run_command("--assign -", input: twice) == CommandResult { exit_code: 2, stderr }
-    for file in ["malformed", "missing", "-"] {
-      expect run_command("--assign {file}") == run_command(file)
-    }
-  })
+  stderr = "-:4:24: socket P1a is already reserved for berth A1\n"
+  expect run_assign(twice) == CommandResult { exit_code: 2, stderr }
+  for file in ["malformed", "missing", "-"] { expect run_tool("--assign {file}") == run_tool(file) }
 }
 
 test "--assign exits with 3 if its reader goes away" with scenarios {
@@ -728,46 +673,36 @@ fn news_of(before: Entry, after: Entry) -> Text? {
 test "--assign tells of just the berths that fail, or that it gave a later amperage" (_run: Int)
     with scenarios {
   written = samples.draw()
-  with_tool(() => {
-    ran = run_command("--assign -", input: written.text)
-    checked = run_command("-", input: ran.stdout)
-    before = entries_in(run_command("-", input: written.text).stdout)
-    var expected = ""
-    for at, after in entries_in(checked.stdout) {
-      if news_of(before[at], after) is some(news) { expected.add("berth {after.berth} {news}\n") }
-    }
+  ran = run_assign(written.text)
+  checked = run_check(ran.stdout)
+  before = entries_in(run_check(written.text).stdout)
+  var expected = ""
+  for at, after in entries_in(checked.stdout) {
+    if news_of(before[at], after) is some(news) { expected.add("berth {after.berth} {news}\n") }
+  }
 
-    expect ran.stderr == expected
-    expect ran.exit_code == checked.exit_code and checked.stderr == ""
-    expect not checked.stdout.contains("WARNING")
-  })
+  expect ran.stderr == expected
+  expect ran.exit_code == checked.exit_code and checked.stderr == ""
+  expect not checked.stdout.contains("WARNING")
 }
 
 test "the help has an example of a reservation, and of --assign" with scenarios {
-  with_tool(() => {
-    help = run_command("--help").stdout
-    expect help.contains("socket P1a 16A for A1") and help.contains("pontoon --assign dock.marina")
-  })
+  help = run_tool("--help").stdout
+  expect help.contains("socket P1a 16A for A1") and help.contains("pontoon --assign dock.marina")
 }
 
 test "the help says what the order of a berth's amperages means" with scenarios {
-  with_tool(() => {
-    expect run_command("--help").stdout.contains("order of preference")
-  })
+  expect run_tool("--help").stdout.contains("order of preference")
 }
 
 test "the help says that --assign's output must go to a new file, and why" with scenarios {
-  with_tool(() => {
-    help = run_command("--help").stdout
-    expect help.contains("must go to a new file") and help.contains("would empty the input")
-  })
+  help = run_tool("--help").stdout
+  expect help.contains("must go to a new file") and help.contains("would empty the input")
 }
 
 test "the help explains a failed reservation, a shared socket and --assign's messages"
     with scenarios {
   topics = ["nearest unreserved", "last line", "keeps its", "now fails", "still fails", "not 32A"]
-  with_tool(() => {
-    help = run_command("--help").stdout
-    for topic in topics { expect help.contains(topic) }
-  })
+  help = run_tool("--help").stdout
+  for topic in topics { expect help.contains(topic) }
 }
