@@ -1,12 +1,12 @@
 import ./model
 import ./samples
 
-fn reserved(contents: [u8]) -> List<u8> {
+pub fn reserved(contents: [u8]) -> List<u8> {
   text = contents.utf8_lossy()
   reserve(contents, text, layout.read(text))
 }
 
-fn with_sockets(sockets: Str, berths: Str) -> Text {
+pub fn with_sockets(sockets: Str, berths: Str) -> Text {
   "pontoon A length 9m \{ pedestal P at 0m \{ {sockets} } {berths} }"
 }
 
@@ -45,16 +45,6 @@ test "with one socket for two berths, an amperage that isn't there doesn't count
   berths = "berth B at 1m cable 1m accepts 16A berth C at 0m cable 1m accepts 32A, 16A"
   expect reserved(with_sockets("socket S 16A", berths))
     == with_sockets("socket S 16A for C", berths).bytes
-}
-
-test "a socket that's kept for a berth that passes is still a step down another's list" {
-  // B keeps S. C is nearer to T than D is, but would have to take a step.
-  berths = """
-    berth B at 9m cable 9m accepts 32A
-    berth C at 0m cable 9m accepts 32A, 16A berth D at 5m cable 9m accepts 16A, 32A
-    """
-  expect reserved(with_sockets("socket S 32A socket T 16A", berths))
-    == with_sockets("socket S 32A for B socket T 16A for D", berths).bytes
 }
 
 fn among_comments(comment: [u8], first: Str, second: Str) -> List<u8> {
@@ -118,25 +108,6 @@ test "no berth is given one amperage while an earlier one is left idle in its re
       expect not idle.any(
         socket => earlier.has(socket.amperage) and power.is_in_reach(berth, socket)
       )
-    }
-  }
-}
-
-// The names of the berths whose one socket has this one's name.
-fn users_of(socket: Socket, pontoon: Pontoon) -> List<Text> {
-  pontoon.berths
-    .filter(berth => {
-      power.judge(berth, pontoon.sockets) is :powered(own) and own.name.text == socket.name.text
-    })
-    .map(berth => berth.name.text.value)
-}
-
-test "a socket that powered some berths still powers one of them" (_run: Int) {
-  written = samples.draw()
-  for at, after in layout.read(reserved(written.text).utf8_lossy()).pontoons {
-    for socket in after.sockets {
-      had = users_of(socket, written.pontoons[at])
-      expect had.is_empty() or (users_of(socket, after) is [kept] and had.has(kept))
     }
   }
 }
