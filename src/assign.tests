@@ -29,7 +29,7 @@ test "a berth gives up its first amperage if another would go without" {
     == with_sockets("socket S 32A for C socket T 16A for B", berths).bytes
 }
 
-test "an amperage that's repeated, or that a berth can't have, doesn't sway who gives way" {
+test "an amperage that's repeated, or that a berth can't have, is no step down its list" {
   // Only the cable decides, so the berth at 0m gets the 32A. There's no 125A, and the 63A is taken.
   odd = each("32A, 32A, 16A", "32A, 63A, 16A", "32A, 125A, 16A", "63A, 125A, 32A, 16A, 32A")
   (near, far) = each((odd, "32A, 16A"), ("32A, 16A", odd))
@@ -41,7 +41,7 @@ test "an amperage that's repeated, or that a berth can't have, doesn't sway who 
     == with_sockets("socket S 32A for B", rest.replace("T 16A", "T 16A for C")).bytes
 }
 
-test "with one socket for two berths, an amperage that isn't there doesn't count against one" {
+test "the nearer of two berths gets the one socket, though it lists another amperage first" {
   berths = "berth B at 1m cable 1m accepts 16A berth C at 0m cable 1m accepts 32A, 16A"
   expect reserved(with_sockets("socket S 16A", berths))
     == with_sockets("socket S 16A for C", berths).bytes

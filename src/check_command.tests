@@ -30,7 +30,7 @@ test "a berth can't use another pontoon's socket, and one failure fails the mari
   expect ran.stdout.ends_with("\nFAIL: 2 berths checked, 1 failed\n")
 }
 
-test "a check doesn't choose between a berth's amperages" with scenarios {
+test "a berth that reaches a socket of each of its amperages has two candidates" with scenarios {
   input = """
     pontoon A length 30m \{
       pedestal P1 at 10m \{ socket P1a 16A socket P1b 32A }
@@ -85,7 +85,7 @@ test "berths that have the same socket pass, with a warning" with scenarios {
   )
 }
 
-test "the last line doesn't hide a shared socket" with scenarios {
+test "the last line says that a socket is shared, though every berth passes" with scenarios {
   input = """
     pontoon A length 30m \{
       pedestal P at 0m \{ socket S 16A }
@@ -235,7 +235,7 @@ test "a reservation that's too far or of the wrong amperage fails, whatever else
   expect run_check(input) == CommandResult { exit_code: 1, stdout }
 }
 
-test "a stale reservation doesn't hide a free socket" with scenarios {
+test "a berth whose reservation fails is shown an unreserved socket that fits" with scenarios {
   input = """
     pontoon A length 30m \{
       pedestal P at 0m \{ socket S 16A for A1 }
@@ -356,7 +356,7 @@ test "a byte that isn't UTF-8 is refused, unless it's in a comment" with scenari
   expect run_check(concat(["pontoon K", latin_1_letter])) == CommandResult { exit_code: 2, stderr }
 }
 
-test "a cut-off character in a comment doesn't hide the next line" with scenarios {
+test "a comment ends with its line, even after a cut-off character" with scenarios {
   first_byte: List<u8> = [each(0xc3, 0xe5, 0xf0)]
   berth = "\nberth B at 0m cable 1m accepts 16A\n}"
   ran = run_check(concat([`pontoon A length 1m { # `, first_byte, berth]))
@@ -368,7 +368,7 @@ test "a pasted space that can't be seen is shown in the message that refuses it"
   expect run_check("pontoon A length\u{200b} 1m \{}") == CommandResult { exit_code: 2, stderr }
 }
 
-test "a berth that an editor shows below a comment isn't passed unchecked" with scenarios {
+test "a line break that only some editors show is refused, even in a comment" with scenarios {
   input = "pontoon A length 1m \{ # east\u{2028} berth B at 0m cable 1m accepts 16A\n}"
   expected = "`finger`, `pedestal`, `berth` or the `}` of pontoon A"
   expect run_check(input)

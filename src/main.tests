@@ -44,7 +44,7 @@ test "a file has to be named, and has to be there" with scenarios {
   expect run_tool("--help").stdout.contains("usage")
 }
 
-test "a line break in a file's name doesn't split its messages" with scenarios {
+test "each message is one line, even if the file's name has a line break" with scenarios {
   with_tool(() => {
     scenarios.write_file("a\nb", "}")
     stderr = "a\u{fffd}b:1:1: this `}` has nothing to close\n"

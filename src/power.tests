@@ -38,7 +38,7 @@ test "every suitable socket in reach is a candidate, even on one pedestal" {
   expect judge(berth(), [a, socket("strong", 63, 20), b, c]) == :ambiguous([a, b, c])
 }
 
-test "a near socket of the wrong amperage doesn't hide the nearest suitable one" {
+test "the misses are the nearest socket of all, and the nearest suitable one" {
   strong = socket("strong", 63, 21)
   far = socket("far", 16, 35)
   expect judge(berth(), [socket("farther", 16, 0), far, strong])

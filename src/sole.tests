@@ -8,7 +8,7 @@ import ./marina { Pontoon, Socket }
 import ./power
 import ./samples
 
-test "--assign leaves a berth that passed its socket" with scenarios {
+test "a berth that passes keeps its socket, though another would need less cable" with scenarios {
   input = """
     pontoon A length 30m \{
       pedestal P at 10m \{ socket S 16A }
