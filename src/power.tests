@@ -1,12 +1,7 @@
 import sim { Sim }
-import ./marina { Amperage, Length, Location, Name, Pedestal, Place }
+import ./fixtures { here, named, on_pontoon }
+import ./marina { Amperage, Length, Pedestal }
 import ./samples
-
-const here = Location { line: 1, column: 1 }
-
-fn named(text: Str) -> Name { Name { text: Frozen.of(text), location: here } }
-
-fn on_pontoon(position: Length) -> Place { Place { finger: none, position } }
 
 fn socket(name: Str, amperage: Amperage, position: Length) -> Socket {
   pedestal = Pedestal { name: named("P"), place: on_pontoon(position), position_written_at: here }

@@ -1,17 +1,8 @@
-import ./marina { Location, Name }
-
-const here = Location { line: 1, column: 1 }
+import ./fixtures { here, named, on_pontoon }
 
 fn finger(name: Str, junction: Length) -> Finger {
-  Finger {
-    junction,
-    length: 12,
-    name: Name { text: Frozen.of(name), location: here },
-    position_written_at: here,
-  }
+  Finger { junction, length: 12, name: named(name), position_written_at: here }
 }
-
-fn on_pontoon(position: Length) -> Place { Place { finger: none, position } }
 
 fn on_finger(name: Str, junction: Length, position: Length) -> Place {
   Place { finger: finger(name, junction), position }
