@@ -56,6 +56,25 @@ test "--assign keeps a reservation, and names the berth that's left out" with sc
   expect run_assign(input) == CommandResult { exit_code: 1, stdout, stderr: "berth A2 now fails\n" }
 }
 
+test "--assign keeps a reservation that fails, and serves the other pontoon" with scenarios {
+  input = """
+    pontoon A length 30m \{
+      pedestal P1 at 0m \{ socket P1a 16A for a1 }
+      pedestal P2 at 20m \{ socket P2a 16A }
+      berth A1 at 20m cable 5m accepts 16A
+    }
+    pontoon B length 30m \{
+      berth Kåre at 4m cable 10m accepts 16A
+      pedestal Q1 at 5m \{ socket Q1a 16A }
+      pedestal Q2 at 9m \{ socket Q2a 16A }
+    }
+
+    """
+  stdout = input.replace("Q1a 16A", "Q1a 16A for Kåre")
+  stderr = "berth A1 still fails\n"
+  expect run_assign(input) == CommandResult { exit_code: 1, stdout, stderr }
+}
+
 // ## The order of a berth's amperages
 
 test "--assign gives each berth the amperage that it lists first, whatever its size"
@@ -135,6 +154,23 @@ test "--assign counts an amperage where it's first listed, and then takes the le
   stdout = input.replace("P1a 32A", "P1a 32A for A2").replace("P3a 32A", "P3a 32A for A1")
   expect run_assign(input)
     == CommandResult { exit_code: 1, stdout, stderr: "berth A3 still fails\n" }
+}
+
+test "--assign leaves out the berth that would take a step down, though it's nearer"
+    with scenarios {
+  input = """
+    pontoon A length 30m \{
+      pedestal P1 at 10m \{ socket P1a 32A }
+      pedestal P2 at 20m \{ socket P2a 16A }
+      berth A1 at 2m cable 8m accepts 32A
+      berth A2 at 19m cable 10m accepts 32A, 16A
+      berth A3 at 15m cable 10m accepts 16A, 32A
+    }
+
+    """
+  stdout = input.replace("P1a 32A", "P1a 32A for A1").replace("P2a 16A", "P2a 16A for A3")
+  stderr = "berth A2 still fails\n"
+  expect run_assign(input) == CommandResult { exit_code: 1, stdout, stderr }
 }
 
 // ## Malformed files

@@ -52,6 +52,52 @@ test "a berth that reaches a socket of each of its amperages has two candidates"
   expect run_check(input) == CommandResult { exit_code: 1, stdout }
 }
 
+test "a berth with no socket is shown its nearest misses, or told that there are none"
+    with scenarios {
+  input = """
+    pontoon A length 40m \{
+      finger F1 at 20m length 12m \{ berth A1 at 10m cable 15m accepts 16A }
+      finger F2 at 20m length 12m \{
+        pedestal P1 at 10m \{ socket P1a 32A }
+        berth A2 at 12m cable 1m accepts 63A
+      }
+      pedestal P2 at 0.25m \{ socket P2a 16A }
+    }
+    pontoon B length 10m \{ berth B1 at 0m cable 99m accepts 16A }
+
+    """
+  stdout = """
+    FAIL berth A1: no suitable socket is in reach
+      at 10m on finger F1, with 15m of cable, accepts 16A
+      nearest miss: P1a (32A, pedestal P1), 20m away, 5m too far, wrong amperage
+        10m along finger F1, from 10m to 0m
+        0m along pontoon A, from 20m to 20m
+        10m along finger F2, from 0m to 10m
+      nearest suitable: P2a (16A, pedestal P2), 29.75m away, 14.75m too far
+        10m along finger F1, from 10m to 0m
+        19.75m along pontoon A, from 20m to 0.25m
+
+    FAIL berth A2: no suitable socket is in reach
+      at 12m on finger F2, with 1m of cable, accepts 63A
+      nearest miss: P1a (32A, pedestal P1), 2m away, 1m too far, wrong amperage
+        2m along finger F2, from 12m to 10m
+      there is no suitable socket on pontoon A or its fingers
+
+    FAIL berth B1: no suitable socket is in reach
+      at 0m on pontoon B, with 99m of cable, accepts 16A
+      there is no socket on pontoon B or its fingers
+
+    FAIL: 3 berths checked, 3 failed
+
+    """
+  expect run_check(input) == CommandResult { exit_code: 1, stdout }
+}
+
+test "a marina with an empty pedestal and no berths passes" with scenarios {
+  expect run_check("pontoon A length 30m \{ pedestal P1 at 30m \{} }\n")
+    == CommandResult { stdout: "PASS: 0 berths checked, 0 failed\n" }
+}
+
 test "a generated file gets the model's report, or its problems, and their exit code" (_run: Int)
     with scenarios {
   written = samples.draw(flaw_percent: sim.one_of([0, 0, 5]))
@@ -327,6 +373,41 @@ test "a malformed file gets its problems and no verdicts, though its berth would
 
     """
   expect run_tool("malformed") == CommandResult { exit_code: 2, stderr }
+}
+
+test "a bad reservation, an overrun and a repeated name are all reported, in order" with scenarios {
+  input = """
+    pontoon A length 30m \{
+      pedestal P1 at 10m \{ socket P1a 16A for f1 }
+      finger F1 at 30m length 8m \{
+        berth A1 at 8.001m cable 10m accepts 16A
+        berth p1A at 2m cable 10m accepts 16A
+      }
+    }
+
+    """
+  stderr = """
+    -:2:43: F1 is a finger, not a berth
+    -:4:17: A1 is at 8.001m, beyond the end of finger F1, which is 8m long
+    -:5:11: the name p1A is already used at line 2, column 31
+
+    """
+  expect run_check(input) == CommandResult { exit_code: 2, stderr }
+}
+
+test "a berth inside a pedestal is told where that pedestal was opened" with scenarios {
+  input = """
+    pontoon A length 30m \{
+      pedestal P1 at 10m \{ socket P1a 16A
+      berth A1 at 12m cable 10m accepts 16A
+    }
+
+    """
+  stderr = """
+    -:3:3: a berth belongs in a pontoon or a finger, but this one is in pedestal P1, open since line 2
+
+    """
+  expect run_check(input) == CommandResult { exit_code: 2, stderr }
 }
 
 test "an empty file is malformed, but a pontoon may have no berths" with scenarios {
