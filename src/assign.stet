@@ -99,8 +99,8 @@ fn open_sockets(berth: Berth, pontoon: Pontoon) -> List<Size> {
       open.has(index) == (index < at and is_open_at(index, berth, pontoon))
     }
 
-    if socket.reserved_for?.text == berth.name.text { return [] }
-    if power.is_in_reach(berth, socket) and power.is_suitable(berth, socket) { open.push(at) }
+    if power.is_own(berth, socket) { return [] }
+    if power.is_available(berth, socket) { open.push(at) }
   }
 
   open

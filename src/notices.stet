@@ -25,55 +25,67 @@ pub fn between(input: Layout, output: Layout) -> List<Notice> {
 }
 
 fn on_pontoon(input: Pontoon, output: Pontoon) -> List<Notice> {
-  claim result == range_list(0, output.berths.size).filter_map(at => {
-    on_berth(input.berths[at], input.sockets, output.berths[at], output.sockets)
-  })
+  claim result == range_list(0, output.berths.size)
+    .filter_map(at => on_berth(mooring(input, at), mooring(output, at)))
 
   claim result.any(notice => notice.is_failure()) != survey.has_one_socket_per_berth(output)
 
   if input.berths.size != output.berths.size { panic("only reservations were added") }
   var found = List<Notice>()
-  for at, berth in output.berths {
-    if on_berth(input.berths[at], input.sockets, berth, output.sockets) is some(notice) {
-      found.push(notice)
-    }
+  for at in 0..output.berths.size {
+    if on_berth(mooring(input, at), mooring(output, at)) is some(notice) { found.push(notice) }
   }
 
   found
 }
 
 // A berth only goes with its own layout's sockets, since a finger is known by where it's written.
-fn on_berth(was: Berth, had: [Socket], berth: Berth, sockets: [Socket]) -> Notice? {
-  claim if result is some(notice) { notice.berth == berth.name }
-  claim (result?.news == :now_fails)
-    == (power.usable(was, had).size == 1 and power.usable(berth, sockets).size != 1)
-  claim (result?.news == :still_fails)
-    == (power.usable(was, had).size != 1 and power.usable(berth, sockets).size != 1)
+data Mooring { berth: read Berth, sockets: [Socket] }
 
+fn mooring(pontoon: Pontoon, at: Size) -> Mooring {
+  proved require at < pontoon.berths.size
+
+  Mooring { berth: pontoon.berths[at], sockets: pontoon.sockets }
+}
+
+fn on_berth(input: Mooring, output: Mooring) -> Notice? {
+  claim if result is some(notice) { notice.berth == output.berth.name }
+  claim (result?.news == :now_fails) == (passes(input) and not passes(output))
+  claim (result?.news == :still_fails) == (not passes(input) and not passes(output))
   claim every given: Amperage {
     every first: Amperage {
       (result?.news == :later_amperage(given, first))
-        == (gained(was, had, berth, sockets)?.amperage == given
-          and berth.accepts.first() == first
+        == (gained(input, output)?.amperage == given
+          and output.berth.accepts.first() == first
           and given != first)
     }
   }
 
-  // Most berths pass on a reservation, and this way their sockets are only searched once.
-  if power.own_socket(berth, sockets) is some(own)
-      and power.accepts(berth, own)
-      and power.is_in_reach(berth, own) {
-    preferred = try berth.accepts.first()
-    if own.amperage == preferred or power.own_socket(was, had) is not none { return none }
-    return Notice { berth: berth.name, news: :later_amperage(own.amperage, preferred) }
+  news: News = match power.standing(output.berth, output.sockets) {
+    :failing => {
+      was_failing = power.standing(input.berth, input.sockets) is :failing
+      if was_failing { :still_fails } else { :now_fails }
+    }
+    :on_sole_socket => return none
+    :on_own_socket(amperage) => {
+      preferred = try output.berth.accepts.first()
+      if amperage == preferred or has_reservation(input) { return none }
+      :later_amperage(amperage, preferred)
+    }
   }
 
-  if power.passes(berth, sockets) { return none }
-  Notice { berth: berth.name, news: if power.passes(was, had) { :now_fails } else { :still_fails } }
+  Notice { berth: output.berth.name, news }
 }
 
+fn has_reservation(judged: Mooring) -> Bool {
+  power.own_socket(judged.berth, judged.sockets) is not none
+}
+
+spec fn passes(judged: Mooring) -> Bool { power.usable(judged.berth, judged.sockets).size == 1 }
+
 // The reserved socket that the berth passes on, if it had no reservation before.
-spec fn gained(was: Berth, had: [Socket], berth: Berth, sockets: [Socket]) -> Socket? {
-  own = try power.reservation(berth, sockets)
-  if power.reservation(was, had) is none and power.fits(berth, own) { own } else { none }
+spec fn gained(input: Mooring, output: Mooring) -> Socket? {
+  own = try power.reservation(output.berth, output.sockets)
+  is_new = power.reservation(input.berth, input.sockets) is none
+  if is_new and power.fits(output.berth, own) { own } else { none }
 }

@@ -13,6 +13,10 @@ pub type Verdict =
 // the berth accepts. They can be the same one.
 pub data Misses { nearest: Socket?, nearest_suitable: Socket? }
 
+// A verdict in brief. A berth's own socket is the one that's reserved for it. If it has none, and
+// just one unreserved socket fits it, that's its sole socket.
+pub type Standing = on_own_socket(Amperage) | on_sole_socket | failing
+
 pub fn cable_needed(berth: Berth, socket: Socket) -> Metres {
   route.distance(berth.place, socket.pedestal.place)
 }
@@ -26,6 +30,21 @@ pub fn is_suitable(berth: Berth, socket: Socket) -> Bool {
 
 pub fn is_in_reach(berth: Berth, socket: Socket) -> Bool {
   cable_needed(berth, socket) <= berth.cable
+}
+
+pub fn is_own(berth: Berth, socket: Socket) -> Bool {
+  socket.reserved_for is some(name) and name.text == berth.name.text
+}
+
+// The running code's one test of whether a socket fits. The claims check it against `fits`.
+// Without `inline`, a check of a large pontoon takes half as long again.
+inline fn can_plug_in(berth: Berth, socket: Socket) -> Bool {
+  is_in_reach(berth, socket) and accepts(berth, socket)
+}
+
+// The socket would power this berth, if the berth had no reservation.
+pub inline fn is_available(berth: Berth, socket: Socket) -> Bool {
+  socket.reserved_for is none and can_plug_in(berth, socket)
 }
 
 // Judges a berth by the sockets of its own pontoon.
@@ -57,13 +76,9 @@ pub fn judge(berth: Berth, sockets: [Socket]) -> Verdict {
   }
 
   // One pass finds both kinds, since a second would take half as long again on a large pontoon.
-  candidates = sockets.filter(socket => match socket.reserved_for {
-    some(name) => name.text == berth.name.text
-    none => is_in_reach(berth, socket) and accepts(berth, socket)
-  })
-
-  if candidates.first_where(socket => socket.reserved_for is not none) is some(own) {
-    if accepts(berth, own) and is_in_reach(berth, own) { return :powered(own) }
+  candidates = sockets.filter(socket => is_own(berth, socket) or is_available(berth, socket))
+  if own_socket(berth, candidates) is some(own) {
+    if can_plug_in(berth, own) { return :powered(own) }
     prove candidates.filter(socket => socket.reserved_for is none)
       == unreserved_fits(berth, sockets)
     return :reserved_miss(own, nearest_unreserved(berth, candidates))
@@ -77,17 +92,20 @@ pub fn judge(berth: Berth, sockets: [Socket]) -> Verdict {
 }
 
 // This is quicker than `judge`, as it looks for no misses.
-pub fn passes(berth: Berth, sockets: [Socket]) -> Bool {
-  claim result == (usable(berth, sockets).size == 1)
+pub fn standing(berth: Berth, sockets: [Socket]) -> Standing {
+  claim (result is not :failing) == (usable(berth, sockets).size == 1)
 
-  match own_socket(berth, sockets) {
-    some(own) => accepts(berth, own) and is_in_reach(berth, own)
-    none => sockets.count(socket => is_in_reach(berth, socket) and is_suitable(berth, socket)) == 1
+  if own_socket(berth, sockets) is some(own) {
+    return if can_plug_in(berth, own) { :on_own_socket(own.amperage) } else { :failing }
   }
+
+  // Most sockets are out of reach, and in this loop it's quicker to rule those out first.
+  count = sockets.count(socket => can_plug_in(berth, socket) and socket.reserved_for is none)
+  if count == 1 { :on_sole_socket } else { :failing }
 }
 
 pub fn own_socket(berth: Berth, sockets: [Socket]) -> read Socket? {
-  sockets.first_where(socket => socket.reserved_for is some(name) and name.text == berth.name.text)
+  sockets.first_where(socket => is_own(berth, socket))
 }
 
 // Only `--assign` reads anything into the order of a berth's amperages, or into a repeat.
@@ -134,6 +152,9 @@ fn nearest_misses(berth: Berth, sockets: [Socket]) -> Misses {
     },
   }
 }
+
+// ## What the claims mean
+// `fits` and `reservation` don't call the code that they check, so that one slip can't change both.
 
 // The sockets that could power this berth. It passes if there's just one.
 pub spec fn usable(berth: Berth, sockets: [Socket]) -> [Socket] {
