@@ -1,29 +1,26 @@
-// Adds reservations to a layout file.
+// Chooses the sockets that `--assign` reserves. src/splice.stet writes them into the file.
 import ./layout { Layout }
 import ./marina { Amperage, Berth, Length, Name, Pontoon, Socket }
 import ./matching { Offer }
 import ./power
 import ./route
 import ./sole
-
-// `for` and this berth's name go before the byte at `offset`.
-data Addition { offset: Size, berth: Name }
+import ./splice { Addition }
 
 // `text` is the file's contents as they were decoded, and the layout was read from that.
 pub fn reserve(contents: [u8], text: Str, marina_layout: Layout) -> List<u8> {
-  claim any additions: List<Addition> { result == spliced(contents, additions) }
+  claim splice.only_adds_reservations(result, contents)
 
   additions = marina_layout.pontoons.flat_map(pontoon => additions_to(pontoon))
-  in_order = additions.sorted_by(addition => addition.offset)
-  inserted(contents, moved_to_file(in_order, text, contents))
+  splice.with_additions(contents, text, additions)
 }
 
 fn additions_to(pontoon: Pontoon) -> List<Addition> {
   var additions = List<Addition>()
   for at, choice in plan(pontoon) {
     offer = choice else continue
-    offset = pontoon.sockets[offer.socket].amperage_end
-    additions.push(Addition { offset, berth: pontoon.berths[at].name })
+    text_offset = pontoon.sockets[offer.socket].amperage_end
+    additions.push(Addition { text_offset, berth: pontoon.berths[at].name })
   }
 
   additions
@@ -124,48 +121,6 @@ fn preferences(berth: Berth, open: [Size], pontoon: Pontoon) -> List<Amperage> {
   }
 
   preferred
-}
-
-// Turns offsets in the text into offsets in the file. They differ after a comment that isn't UTF-8.
-// But decoding leaves every ASCII byte alone, and an amperage ends with one, so it counts those.
-fn moved_to_file(additions: [Addition], text: [u8], contents: [u8]) -> List<Addition> {
-  var moved = List<Addition>(), in_text: Size = 0, in_file: Size = 0
-  for addition in additions {
-    while in_text < addition.offset {
-      in_text = after_next_ascii(text, in_text)
-      in_file = after_next_ascii(contents, in_file)
-    }
-
-    moved.push(Addition { ..addition, offset: in_file })
-  }
-
-  moved
-}
-
-fn after_next_ascii(bytes: [u8], from: Size) -> Size {
-  for at in from..bytes.size {
-    if bytes[at] < 0x80 { return at + 1 }
-  }
-
-  panic("an amperage is still to come")
-}
-
-fn inserted(contents: [u8], additions: [Addition]) -> List<u8> {
-  claim result == spliced(contents, additions)
-
-  var output = List<u8>(), done: Size = 0
-  for at, addition in additions {
-    // The output is right for the part of the file that's done.
-    invariant done <= contents.size and output == spliced(contents[..done], additions[..at])
-    invariant done == (additions[..at].last()?.offset else 0)
-
-    output.extend(contents.slice(done, addition.offset) else panic("the additions are in order"))
-    output.extend(" for {addition.berth.text}")
-    done = addition.offset
-  }
-
-  output.extend(contents[done..])
-  output
 }
 
 // Each berth gains nothing or a socket that it may, and no two gain the same one.
@@ -308,16 +263,4 @@ spec fn steps_before(end: Int, berth: Berth, pontoon: Pontoon) -> Int {
 
 spec fn first_listed(amperage: Amperage, berth: Berth) -> Int {
   berth.accepts.find(amperage) else berth.accepts.size
-}
-
-// All of these bytes in order, and nothing else but " for " and a name at each offset.
-spec fn spliced(contents: [u8], additions: [Addition]) -> [u8] {
-  decreases additions.size
-
-  last = additions.last() else return contents
-  if last.offset > contents.size { return contents }
-  spliced(contents[..last.offset], additions[..additions.size - 1])
-    + " for ".bytes
-    + last.berth.text.bytes
-    + contents[last.offset..]
 }

@@ -16,13 +16,6 @@ test "a reservation that fails is kept, and neither its socket nor its berth get
   expect reserved(text) == text.bytes
 }
 
-test "a name is added as its berth spells it, even if it's `for`" {
-  name = each("for", "Ka\u{30a}RE")
-  berth = "berth {name} at 0m cable 1m accepts 16A"
-  expect reserved(with_sockets("socket S 016A#\n", berth))
-    == with_sockets("socket S 016A for {name}#\n", berth).bytes
-}
-
 test "a berth gives up its first amperage if another would go without" {
   berths = "berth B at 0m cable 1m accepts 32A, 16A berth C at 1m cable 1m accepts 32A"
   expect reserved(with_sockets("socket S 32A socket T 16A", berths))
@@ -45,31 +38,6 @@ test "the nearer of two berths gets the one socket, though it lists another ampe
   berths = "berth B at 1m cable 1m accepts 16A berth C at 0m cable 1m accepts 32A, 16A"
   expect reserved(with_sockets("socket S 16A", berths))
     == with_sockets("socket S 16A for C", berths).bytes
-}
-
-fn among_comments(comment: [u8], first: Str, second: Str) -> List<u8> {
-  concat([
-    "\u{feff}pontoon Å length 9m \{ pedestal P at 0m \{ #",
-    comment,
-    "\rsocket Ø 16A{first}#",
-    comment,
-    "\nsocket T 32A{second}} berth B at 0m cable 1m accepts 32A",
-    " berth C at 0m cable 1m accepts 16A } #",
-    comment,
-  ])
-}
-
-test "a comment's bytes are kept, and move no reservation, even if they aren't UTF-8" {
-  pieces: List<List<u8>> = [[], ['A'], [0xe5], [0x80], [0xf0, 0x9f, 0x9a], [0xef, 0xbf, 0xbd], [0]]
-  for a in pieces {
-    for b in pieces {
-      for c in pieces {
-        comment = a + b + c
-        expect reserved(among_comments(comment, "", ""))
-          == among_comments(comment, " for C", " for B")
-      }
-    }
-  }
 }
 
 test "a generated file only gains reservations, which pass and can't be bettered" (_run: Int) {
