@@ -34,7 +34,7 @@ fn plan(pontoon: Pontoon) -> List<Offer?> {
   }
 
   // A berth that passes keeps its socket, unless that goes to another berth that shared it.
-  claim keeps_sockets(result, pontoon)
+  claim keeps_sole_sockets(result, pontoon)
   claim cannot_be_bettered(result, pontoon)
 
   // No berth is given one amperage while a socket of an earlier one is left idle within its reach.
@@ -46,14 +46,7 @@ fn plan(pontoon: Pontoon) -> List<Offer?> {
   spec offered = offers
   prove are_offers(offered, pontoon)
   choices = sole.best(offers, pontoon.sockets.size)
-  prove every other: List<Offer?> {
-    if is_possible(other, pontoon) and keeps_sockets(other, pontoon) {
-      matching.is_no_worse(choices, other)
-    }
-  } by {
-    sole_is_relied_on(other, offered, pontoon)
-  }
-
+  prove cannot_be_bettered(choices, pontoon) by { keeping_is_still_allowed(offered, pontoon) }
   prove every at in 0..choices.size {
     every index in 0..pontoon.sockets.size { not is_passed_over(index, at, choices, pontoon) }
   } by {
@@ -65,7 +58,9 @@ fn plan(pontoon: Pontoon) -> List<Offer?> {
 
 fn offers_to(berth: Berth, pontoon: Pontoon) -> List<Offer> {
   claim every offer: Offer { result.has(offer) == may_gain(berth, offer, pontoon) }
-  claim every index: Size { is_only(index, result) == passes_on(index, berth, pontoon) }
+  claim every index: Size {
+    sole.is_sole_offer(index, result) == is_sole_socket(index, berth, pontoon)
+  }
 
   open = open_sockets(berth, pontoon)
   if open.is_empty() { return [] }
@@ -134,51 +129,49 @@ spec fn is_possible(choices: [Offer?], pontoon: Pontoon) -> Bool {
 
 spec fn cannot_be_bettered(choices: [Offer?], pontoon: Pontoon) -> Bool {
   every other: List<Offer?> {
-    if is_possible(other, pontoon) and keeps_sockets(other, pontoon) {
+    if is_possible(other, pontoon) and keeps_sole_sockets(other, pontoon) {
       matching.is_no_worse(choices, other)
     }
   }
 }
 
-// Each unreserved socket that a berth passes on goes to a berth that passes on it.
-spec fn keeps_sockets(choices: [Offer?], pontoon: Pontoon) -> Bool {
+// A socket that's the sole socket of some berths goes to one of them.
+spec fn keeps_sole_sockets(choices: [Offer?], pontoon: Pontoon) -> Bool {
   every index in 0..pontoon.sockets.size {
-    if is_relied_on(index, pontoon) {
+    if pontoon.berths.any(berth => is_sole_socket(index, berth, pontoon)) {
       any at, berth in pontoon.berths {
         choices.get(at) is some(some(offer))
           and offer.socket == index
-          and passes_on(index, berth, pontoon)
+          and is_sole_socket(index, berth, pontoon)
       }
     }
   }
 }
 
-spec fn is_relied_on(index: Int, pontoon: Pontoon) -> Bool {
-  pontoon.berths.any(berth => passes_on(index, berth, pontoon))
-}
-
 // The socket at `index` is unreserved, and a check finds that it's this berth's one socket.
-spec fn passes_on(index: Int, berth: Berth, pontoon: Pontoon) -> Bool {
+spec fn is_sole_socket(index: Int, berth: Berth, pontoon: Pontoon) -> Bool {
   socket = pontoon.sockets.get(index) else return false
   socket.reserved_for is none and power.usable(berth, pontoon.sockets) == [socket]
 }
-
-spec fn is_only(index: Int, own: [Offer]) -> Bool { own.size == 1 and own[0].socket == index }
 
 spec fn are_offers(offers: [List<Offer>], pontoon: Pontoon) -> Bool {
   offers.size == pontoon.berths.size and every at, berth in pontoon.berths {
     (every offer: Offer { offers[at].has(offer) == may_gain(berth, offer, pontoon) })
       and every index: Size {
-        is_only(index, offers[at]) == passes_on(index, berth, pontoon)
+        sole.is_sole_offer(index, offers[at]) == is_sole_socket(index, berth, pontoon)
       }
   }
 }
 
-// A berth has just one offer when it passes on that socket, so this is the rule that `sole` keeps.
-proof fn sole_is_relied_on(choices: [Offer?], offers: [List<Offer>], pontoon: Pontoon) {
-  require are_offers(offers, pontoon), is_possible(choices, pontoon)
+// A berth's sole socket is its sole offer, so choices that keep them use no withdrawn offer.
+proof fn keeping_is_still_allowed(offers: [List<Offer>], pontoon: Pontoon) {
+  require are_offers(offers, pontoon)
 
-  claim if keeps_sockets(choices, pontoon) { sole.takes_none(choices, offers) }
+  claim every choices: List<Offer?> {
+    if is_possible(choices, pontoon) and keeps_sole_sockets(choices, pontoon) {
+      sole.is_still_allowed(choices, offers)
+    }
+  }
 }
 
 // The socket at `index` stays unreserved, though the berth at `at` reaches it, and gains one whose
@@ -196,7 +189,7 @@ spec fn is_passed_over(index: Int, at: Int, choices: [Offer?], pontoon: Pontoon)
 
 // Moving the berth to that socket would serve as many, with fewer steps down their lists.
 proof fn best_passes_over_nothing(index: Size, at: Size, choices: [Offer?], pontoon: Pontoon) {
-  require is_possible(choices, pontoon), keeps_sockets(choices, pontoon)
+  require is_possible(choices, pontoon), keeps_sole_sockets(choices, pontoon)
   require cannot_be_bettered(choices, pontoon)
 
   claim not is_passed_over(index, at, choices, pontoon)
@@ -210,7 +203,7 @@ proof fn best_passes_over_nothing(index: Size, at: Size, choices: [Offer?], pont
     run = route.distance(berth.place, idle.pedestal.place)
     moved = choices.with_item_at(at, Offer { socket: index, rank, run })
     prove is_possible(moved, pontoon)
-    prove not passes_on(offer.socket, berth, pontoon)
+    prove not is_sole_socket(offer.socket, berth, pontoon)
     prove not matching.is_no_worse(choices, moved)  // So they could be bettered after all.
   }
 }

@@ -219,26 +219,26 @@ pub fn score(added: [Plug], pontoon: Pontoon, step: Length) -> Score? {
 
 // A socket that some berths pass on has to go to one of them.
 pub fn best_score(pontoon: Pontoon, step: Length) -> Score {
-  search(pontoon, step, keeps_sockets: true)
+  search(pontoon, step, keeps_sole_sockets: true)
 }
 
 // This may take any berth's socket from it.
 pub fn most_served(pontoon: Pontoon, step: Length) -> Int {
-  search(pontoon, step, keeps_sockets: false).served
+  search(pontoon, step, keeps_sole_sockets: false).served
 }
 
 // Goes through the sockets, and keeps the fewest amperages passed over, and then the least cable,
 // for every set of berths that they can serve.
-fn search(pontoon: Pontoon, step: Length, keeps_sockets: Bool) -> Score {
+fn search(pontoon: Pontoon, step: Length, keeps_sole_sockets: Bool) -> Score {
   choices = pontoon.berths.map(berth => choices_for(berth, pontoon, step))
   var least = Map<List<Bool>, (Int, i128)>()
   least[List.filled(choices.size, false)] = (0, 0)
   for socket in pontoon.sockets {
     before = copy least
-    is_kept = keeps_sockets and choices.any(own => own is [only] and only.socket == socket)
-    if is_kept { least.clear() }  // Leaving it unreserved isn't a way.
+    is_sole = keeps_sole_sockets and choices.any(own => own is [only] and only.socket == socket)
+    if is_sole { least.clear() }  // Leaving it unreserved isn't a way.
     for berth, own in choices {
-      if is_kept and own.size != 1 { continue }
+      if is_sole and own.size != 1 { continue }
       reach = own.first_where(choice => choice.socket == socket) else continue
       passed_over = better_than(reach, pontoon.berths[berth], own).size
       for is_served, so_far in before {
