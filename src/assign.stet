@@ -68,8 +68,8 @@ fn offers_to(berth: Berth, pontoon: Pontoon) -> List<Offer> {
   preferred = preferences(berth, open, pontoon)
   open.map(at => {
     socket = pontoon.sockets[at]
-    rank = preferred.find(socket.amperage) else panic("the berth accepts each of these")
-    Offer { socket: at, rank, run: Length(power.cable_needed(berth, socket)) }
+    steps_down = preferred.find(socket.amperage) else panic("the berth accepts each of these")
+    Offer { socket: at, steps_down, run: Length(power.cable_needed(berth, socket)) }
   })
 }
 
@@ -102,7 +102,9 @@ fn open_sockets(berth: Berth, pontoon: Pontoon) -> List<Size> {
 fn preferences(berth: Berth, open: [Size], pontoon: Pontoon) -> List<Amperage> {
   proved require every index: Size { open.has(index) == is_open_at(index, berth, pontoon) }
 
-  claim every rank, amperage in result { rank == steps_down(amperage, berth, pontoon) }
+  claim every steps_down, amperage in result {
+    steps_down == steps_down_to(amperage, berth, pontoon)
+  }
 
   on_offer = Set.of(open.map(at => pontoon.sockets[at].amperage))
   var preferred = List<Amperage>()
@@ -199,9 +201,9 @@ proof fn best_passes_over_nothing(index: Size, at: Size, choices: [Offer?], pont
     given = pontoon.sockets[offer.socket]
     (earlier, later) = (first_listed(idle.amperage, berth), first_listed(given.amperage, berth))
     steps_grow(earlier + 1, later, berth, pontoon)
-    rank = steps_down(idle.amperage, berth, pontoon)
+    steps_down = steps_down_to(idle.amperage, berth, pontoon)
     run = route.distance(berth.place, idle.pedestal.place)
-    moved = choices.with_item_at(at, Offer { socket: index, rank, run })
+    moved = choices.with_item_at(at, Offer { socket: index, steps_down, run })
     prove is_possible(moved, pontoon)
     prove not is_sole_socket(offer.socket, berth, pontoon)
     prove not matching.is_no_worse(choices, moved)  // So they could be bettered after all.
@@ -223,7 +225,7 @@ spec fn may_gain(berth: Berth, offer: Offer, pontoon: Pontoon) -> Bool {
 spec fn would_power(berth: Berth, offer: Offer, pontoon: Pontoon) -> Bool {
   socket = pontoon.sockets.get(offer.socket) else return false
   is_open(socket, berth)
-    and offer.rank == steps_down(socket.amperage, berth, pontoon)
+    and offer.steps_down == steps_down_to(socket.amperage, berth, pontoon)
     and offer.run == route.distance(berth.place, socket.pedestal.place)
 }
 
@@ -240,7 +242,7 @@ spec fn can_have(amperage: Amperage, berth: Berth, pontoon: Pontoon) -> Bool {
 }
 
 // How many different amperages the berth lists before this one, and could have.
-spec fn steps_down(amperage: Amperage, berth: Berth, pontoon: Pontoon) -> Int {
+spec fn steps_down_to(amperage: Amperage, berth: Berth, pontoon: Pontoon) -> Int {
   steps_before(first_listed(amperage, berth), berth, pontoon)
 }
 

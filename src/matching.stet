@@ -9,25 +9,25 @@
 // that passes is proved to be the best.
 import ./marina { Length }
 
-// A socket that some berth could have, and the cable run to it. `rank` is how many steps down its
+// A socket that some berth could have, and the cable run to it. `steps_down` is how far down its
 // list of preferences the berth has to go, so 0 is the best.
-pub data Offer { socket: Size, rank: Size, run: Length }
+pub data Offer { socket: Size, steps_down: Size, run: Length }
 
-// Berths that go without, ranks, and millimetres of cable. Costs compare in that order, so no
+// Berths that go without, steps down, and millimetres of cable. Costs compare in that order, so no
 // saving in one part makes up for a loss in an earlier one. A weighted sum could overflow an i128.
-data Cost { unserved: Int = 0, ranks: Int = 0, cable: i128 = 0 }
+data Cost { unserved: Int = 0, steps_down: Int = 0, cable: i128 = 0 }
 
 Cost is Ordered
 
 const nothing = Cost {}
 const unserved_cost = Cost { unserved: 1 }
 
-fn Offer.cost(self) -> Cost { Cost { ranks: @rank, cable: @run.units } }
+fn Offer.cost(self) -> Cost { Cost { steps_down: @steps_down, cable: @run.units } }
 
 fn Cost.plus(self, other: Cost) -> Cost {
   Cost {
     unserved: @unserved.checked_add(other.unserved) else too_large(),
-    ranks: @ranks.checked_add(other.ranks) else too_large(),
+    steps_down: @steps_down.checked_add(other.steps_down) else too_large(),
     cable: @cable.checked_add(other.cable) else too_large(),
   }
 }
@@ -35,7 +35,7 @@ fn Cost.plus(self, other: Cost) -> Cost {
 fn Cost.minus(self, other: Cost) -> Cost {
   Cost {
     unserved: @unserved.checked_sub(other.unserved) else too_large(),
-    ranks: @ranks.checked_sub(other.ranks) else too_large(),
+    steps_down: @steps_down.checked_sub(other.steps_down) else too_large(),
     cable: @cable.checked_sub(other.cable) else too_large(),
   }
 }
@@ -94,17 +94,22 @@ pub spec fn shares_no_socket(choices: [Offer?]) -> Bool {
   }
 }
 
-// It serves more berths than the other, or as many with lower ranks in all, or else with the same
-// and no more cable.
+// It serves more berths than the other, or as many with fewer steps down in all, or else with the
+// same and no more cable.
 pub spec fn is_no_worse(choices: [Offer?], other: [Offer?]) -> Bool {
   if served(choices) != served(other) { return served(choices) > served(other) }
-  if ranks(choices) != ranks(other) { return ranks(choices) < ranks(other) }
+  if total_steps_down(choices) != total_steps_down(other) {
+    return total_steps_down(choices) < total_steps_down(other)
+  }
+
   cable(choices) <= cable(other)
 }
 
 pub spec fn served(choices: [Offer?]) -> Int { choices.count(choice => choice is not none) }
 
-spec fn ranks(choices: [Offer?]) -> Int { choices.sum(choice => choice?.rank else 0) }
+spec fn total_steps_down(choices: [Offer?]) -> Int {
+  choices.sum(choice => choice?.steps_down else 0)
+}
 
 spec fn cable(choices: [Offer?]) -> Int { choices.sum(choice => choice?.run.units else 0) }
 
@@ -252,19 +257,23 @@ fn is_content(berth: Size, choice: Offer?, own: [Offer], slots: [Slot]) -> Bool 
 // ## Why the check is enough
 
 // A Cost whose parts have no limit.
-spec data Total { unserved: Int, ranks: Int, cable: Int }
+spec data Total { unserved: Int, steps_down: Int, cable: Int }
 
 spec fn exact(cost: Cost) -> Total {
-  Total { unserved: cost.unserved, ranks: cost.ranks, cable: cost.cable }
+  Total { unserved: cost.unserved, steps_down: cost.steps_down, cable: cost.cable }
 }
 
 spec fn both(a: Total, b: Total) -> Total {
-  Total { unserved: a.unserved + b.unserved, ranks: a.ranks + b.ranks, cable: a.cable + b.cable }
+  Total {
+    unserved: a.unserved + b.unserved,
+    steps_down: a.steps_down + b.steps_down,
+    cable: a.cable + b.cable,
+  }
 }
 
 spec fn is_at_most(a: Total, b: Total) -> Bool {
   if a.unserved != b.unserved { return a.unserved < b.unserved }
-  if a.ranks != b.ranks { return a.ranks < b.ranks }
+  if a.steps_down != b.steps_down { return a.steps_down < b.steps_down }
   a.cable <= b.cable
 }
 
@@ -294,7 +303,7 @@ spec fn price_of(choice: Offer?, prices: [Cost]) -> Cost {
 spec fn prices_paid(choices: [Offer?], prices: [Cost]) -> Total {
   Total {
     unserved: choices.sum(choice => price_of(choice, prices).unserved),
-    ranks: choices.sum(choice => price_of(choice, prices).ranks),
+    steps_down: choices.sum(choice => price_of(choice, prices).steps_down),
     cable: choices.sum(choice => price_of(choice, prices).cable),
   }
 }
@@ -302,14 +311,14 @@ spec fn prices_paid(choices: [Offer?], prices: [Cost]) -> Total {
 spec fn all_prices(prices: [Cost]) -> Total {
   Total {
     unserved: prices.sum(price => price.unserved),
-    ranks: prices.sum(price => price.ranks),
+    steps_down: prices.sum(price => price.steps_down),
     cable: prices.sum(price => price.cable),
   }
 }
 
 spec fn all_outlays(choices: [Offer?], prices: [Cost]) -> Total {
   unserved = choices.size - served(choices)
-  costs = Total { unserved, ranks: ranks(choices), cable: cable(choices) }
+  costs = Total { unserved, steps_down: total_steps_down(choices), cable: cable(choices) }
   both(costs, prices_paid(choices, prices))
 }
 

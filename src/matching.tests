@@ -2,13 +2,13 @@ import sim { Sim }
 import ./marina { Metres }
 
 // A row for each berth, with its run to each socket in metres, or - if it can't have that one. Each
-// * after a run adds one to its rank.
+// * after a run is one step down its list.
 fn sockets_for(rows: [Str]) -> List<Size?> {
   offers = rows.map(row => {
     var own = List<Offer>()
     for socket, word in row.words().list() {
       run = Metres.read(word.trim_chars("*")) else continue
-      own.push(Offer { socket, rank: word.count("*"), run })
+      own.push(Offer { socket, steps_down: word.count("*"), run })
     }
 
     own
@@ -33,7 +33,7 @@ test "equal berths take equal sockets in order" {
   expect sockets_for(["1 1", "1 1", "1 1"]) == [0, 1, none]
 }
 
-test "a lower rank is worth more cable, but not a berth" {
+test "one step fewer is worth more cable, but not a berth" {
   expect sockets_for(["1* 9"]) == [1]
   expect sockets_for(["1 9***", "9 -"]) == [1, 0]
 }
@@ -43,11 +43,11 @@ test "the berth that would lose more by giving way doesn't, and otherwise cable 
   expect sockets_for(["9 1*", "1 9*"]) == [1, 0]
 }
 
-test "one rank is worth more cable than 64 bits can count" {
+test "one step down is worth more cable than 64 bits can count" {
   count = 20
   offers = List.filled_by(count, berth => {
-    near = Offer { socket: (berth + 1) % count, rank: if berth == 0 { 1 } else { 0 }, run: 0 }
-    own: List<Offer> = [near, Offer { socket: berth, rank: 0, run: marina.max_length }]
+    near = Offer { socket: (berth + 1) % count, steps_down: if berth == 0 { 1 } else { 0 }, run: 0 }
+    own: List<Offer> = [near, Offer { socket: berth, steps_down: 0, run: marina.max_length }]
     own
   })
 
@@ -57,8 +57,8 @@ test "one rank is worth more cable than 64 bits can count" {
 test "one more berth is worth more cable than 64 bits can count" {
   count = 20
   offers = List.filled_by(count, berth => {
-    var own: List<Offer> = [Offer { socket: berth, rank: 0, run: marina.max_length }]
-    if berth + 1 < count { own.push(Offer { socket: berth + 1, rank: 0, run: 0 }) }
+    var own: List<Offer> = [Offer { socket: berth, steps_down: 0, run: marina.max_length }]
+    if berth + 1 < count { own.push(Offer { socket: berth + 1, steps_down: 0, run: 0 }) }
     own
   })
 
@@ -67,17 +67,17 @@ test "one more berth is worth more cable than 64 bits can count" {
 
 expect best([], 3) == [] and best([[]], 0) == [none]
 
-// How many berths go without, the ranks, and the millimetres of cable. Less is better.
+// How many berths go without, the steps down, and the millimetres of cable. Less is better.
 type Score = (Int, Int, i128)
 
 fn best_of_all(offers: [List<Offer>], taken: [Size]) -> Score {
   own = offers.first() else return (0, 0, 0)
-  (unserved, rank_total, cable) = best_of_all(offers[1..], taken)
-  var least: Score = (unserved + 1, rank_total, cable)
+  (unserved, steps_down, cable) = best_of_all(offers[1..], taken)
+  var least: Score = (unserved + 1, steps_down, cable)
   for offer in own {
     if taken.has(offer.socket) { continue }
     rest = best_of_all(offers[1..], taken + [offer.socket])
-    score = (rest.0, rest.1 + offer.rank, rest.2 + offer.run.units)
+    score = (rest.0, rest.1 + offer.steps_down, rest.2 + offer.run.units)
     if score < least { least = score }
   }
 
@@ -87,10 +87,10 @@ fn best_of_all(offers: [List<Offer>], taken: [Size]) -> Score {
 test "it does as well as trying every way" (_run: Int) {
   socket_count = Sim.below(7)
   step = Metres.units(sim.one_of([1, 1000, 50_000_000_000_000_000]))
-  (spread, gaps, rank_count) = (sim.one_of([2, 5, 21]), Sim.below(4), sim.one_of([1, 2, 3, 7]))
+  (spread, gaps, list_size) = (sim.one_of([2, 5, 21]), Sim.below(4), sim.one_of([1, 2, 3, 7]))
   offers = List.filled_by(Sim.below(8), _ => {
     all = List.filled_by(socket_count, socket => {
-      Offer { socket, rank: Sim.below(rank_count), run: step * Sim.below(spread) }
+      Offer { socket, steps_down: Sim.below(list_size), run: step * Sim.below(spread) }
     })
 
     all.filter(_ => Sim.below(4) >= gaps)
@@ -98,28 +98,29 @@ test "it does as well as trying every way" (_run: Int) {
 
   choices = best(offers, socket_count)
   expect choices.size == offers.size
-  var taken = Set<Size>(), rank_total = 0, cable: i128 = 0
+  var taken = Set<Size>(), steps_down = 0, cable: i128 = 0
   for berth, choice in choices {
     offer = choice else continue
     expect offers[berth].has(offer) and taken.add(offer.socket)
-    rank_total += offer.rank
+    steps_down += offer.steps_down
     cable += offer.run.units
   }
 
-  expect (offers.size - taken.size, rank_total, cable) == best_of_all(offers, [])
+  expect (offers.size - taken.size, steps_down, cable) == best_of_all(offers, [])
 }
 
 fn slot(price: Cost, berth: Size) -> Slot {
-  Slot { price, holder: Holder { berth, offer: Offer { socket: 0, rank: 0, run: 0 } } }
+  Slot { price, holder: Holder { berth, offer: Offer { socket: 0, steps_down: 0, run: 0 } } }
 }
 
 test "the check refuses choices that could be bettered, or that aren't allowed" {
-  (near, far) = (Offer { socket: 0, rank: 0, run: 1 }, Offer { socket: 1, rank: 0, run: 2 })
+  (near, far) =
+    (Offer { socket: 0, steps_down: 0, run: 1 }, Offer { socket: 1, steps_down: 0, run: 2 })
   offers: List<List<Offer>> = [[near, far], [near]]
   expect is_settled([far, near], offers, [slot(Cost { cable: 1000 }, 1), slot(nothing, 0)])
 
   // A berth is left out, whatever is said of the prices.
-  price = each(nothing, Cost { ranks: 1 }, Cost { unserved: 1, cable: -1000 }, unserved_cost)
+  price = each(nothing, Cost { steps_down: 1 }, Cost { unserved: 1, cable: -1000 }, unserved_cost)
   expect not is_settled([near, none], offers, [
     slot(price, 0),
     Slot { price: each(nothing, price) },
@@ -133,7 +134,7 @@ test "the check refuses choices that could be bettered, or that aren't allowed" 
   expect not is_settled([far], offers[..1], [Slot { price }, slot(nothing, 0)])
   expect not is_settled([far], offers[..1], [Slot {}, slot(Cost { cable: -1000 }, 0)])
 
-  // A lower rank was free.
-  second_best = Offer { ..near, rank: 1 }
+  // A socket with fewer steps down was free.
+  second_best = Offer { ..near, steps_down: 1 }
   expect not is_settled([second_best], [[second_best, far]], [slot(nothing, 0), Slot { price }])
 }

@@ -181,9 +181,9 @@ fn warnings(powered: [Plug]) -> Text {
 
 // ## Assigning
 
-// How many berths some new reservations serve, how many better amperages those berths pass over,
+// How many berths some new reservations serve, how many steps down their lists those berths take,
 // and the millimetres of cable that they take.
-pub data Score { served: Int, passed_over: Int, cable: i128 }
+pub data Score { served: Int, steps_down: Int, cable: i128 }
 
 // The sockets that could be reserved for a berth.
 fn choices_for(berth: Berth, pontoon: Pontoon, step: Length) -> List<Reach> {
@@ -205,16 +205,16 @@ fn better_than(got: Reach, berth: Berth, choices: [Reach]) -> Set<Int> {
 
 // It's none if one of them isn't allowed.
 pub fn score(added: [Plug], pontoon: Pontoon, step: Length) -> Score? {
-  var passed_over = 0, cable: i128 = 0
+  var steps_down = 0, cable: i128 = 0
   for plug in added {
     berth = try pontoon.berths.first_where(berth => berth.name.text.value == plug.berth)
     choices = choices_for(berth, pontoon, step)
     got = try choices.first_where(reach => reach.socket.name.text.value == plug.socket)
-    passed_over += better_than(got, berth, choices).size
+    steps_down += better_than(got, berth, choices).size
     cable += got.needed.units
   }
 
-  Score { served: added.size, passed_over, cable }
+  Score { served: added.size, steps_down, cable }
 }
 
 // A socket that some berths pass on has to go to one of them.
@@ -227,8 +227,8 @@ pub fn most_served(pontoon: Pontoon, step: Length) -> Int {
   search(pontoon, step, keeps_sole_sockets: false).served
 }
 
-// Goes through the sockets, and keeps the fewest amperages passed over, and then the least cable,
-// for every set of berths that they can serve.
+// Goes through the sockets, and keeps the fewest steps down, and then the least cable, for every
+// set of berths that they can serve.
 fn search(pontoon: Pontoon, step: Length, keeps_sole_sockets: Bool) -> Score {
   choices = pontoon.berths.map(berth => choices_for(berth, pontoon, step))
   var least = Map<List<Bool>, (Int, i128)>()
@@ -240,12 +240,12 @@ fn search(pontoon: Pontoon, step: Length, keeps_sole_sockets: Bool) -> Score {
     for berth, own in choices {
       if is_sole and own.size != 1 { continue }
       reach = own.first_where(choice => choice.socket == socket) else continue
-      passed_over = better_than(reach, pontoon.berths[berth], own).size
+      steps_down = better_than(reach, pontoon.berths[berth], own).size
       for is_served, so_far in before {
         if is_served[berth] { continue }
         var with_berth = copy is_served
         with_berth[berth] = true
-        total = (so_far.0 + passed_over, so_far.1 + reach.needed.units)
+        total = (so_far.0 + steps_down, so_far.1 + reach.needed.units)
         if least.get(with_berth) is some(known) and known <= total { continue }
         least[with_berth] = total
       }
@@ -253,9 +253,9 @@ fn search(pontoon: Pontoon, step: Length, keeps_sole_sockets: Bool) -> Score {
   }
 
   scores = least.map((is_served, total) => {
-    Score { served: is_served.count(is_in => is_in), passed_over: total.0, cable: total.1 }
+    Score { served: is_served.count(is_in => is_in), steps_down: total.0, cable: total.1 }
   })
 
-  scores.min_by(found => (-found.served, found.passed_over, found.cable))
+  scores.min_by(found => (-found.served, found.steps_down, found.cable))
     else panic("serving only berths that pass is a way")
 }

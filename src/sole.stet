@@ -34,7 +34,7 @@ pub fn best(take offers: List<List<Offer>>, socket_count: Size) -> List<Offer?> 
   choices
 }
 
-// An offer keeps its rank, even if a better one is withdrawn.
+// An offer keeps its steps down, even if a better one is withdrawn.
 fn remaining_offers(take offers: List<List<Offer>>, socket_count: Size) -> List<List<Offer>> {
   proved require matching.offer_only(offers, socket_count)
 
