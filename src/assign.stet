@@ -39,7 +39,7 @@ fn plan(pontoon: Pontoon) -> List<Offer?> {
 
   // No berth is given one amperage while a socket of an earlier one is left idle within its reach.
   claim every at in 0..result.size {
-    every index in 0..pontoon.sockets.size { not is_passed_over(index, at, result, pontoon) }
+    every index in 0..pontoon.sockets.size { not is_left_idle(index, at, result, pontoon) }
   }
 
   offers = pontoon.berths.map(berth => offers_to(berth, pontoon))
@@ -48,9 +48,9 @@ fn plan(pontoon: Pontoon) -> List<Offer?> {
   choices = sole.best(offers, pontoon.sockets.size)
   prove cannot_be_bettered(choices, pontoon) by { keeping_is_still_allowed(offered, pontoon) }
   prove every at in 0..choices.size {
-    every index in 0..pontoon.sockets.size { not is_passed_over(index, at, choices, pontoon) }
+    every index in 0..pontoon.sockets.size { not is_left_idle(index, at, choices, pontoon) }
   } by {
-    best_passes_over_nothing(index, at, choices, pontoon)
+    best_leaves_none_idle(index, at, choices, pontoon)
   }
 
   choices
@@ -92,7 +92,7 @@ fn open_sockets(berth: Berth, pontoon: Pontoon) -> List<Size> {
     }
 
     if power.is_own(berth, socket) { return [] }
-    if power.is_available(berth, socket) { open.push(at) }
+    if power.is_open_to(berth, socket) { open.push(at) }
   }
 
   open
@@ -178,7 +178,7 @@ proof fn keeping_is_still_allowed(offers: [List<Offer>], pontoon: Pontoon) {
 
 // The socket at `index` stays unreserved, though the berth at `at` reaches it, and gains one whose
 // amperage it lists later.
-spec fn is_passed_over(index: Int, at: Int, choices: [Offer?], pontoon: Pontoon) -> Bool {
+spec fn is_left_idle(index: Int, at: Int, choices: [Offer?], pontoon: Pontoon) -> Bool {
   some(some(offer)) = choices.get(at) else return false
   berth = pontoon.berths.get(at) else return false
   given = pontoon.sockets.get(offer.socket) else return false
@@ -190,13 +190,13 @@ spec fn is_passed_over(index: Int, at: Int, choices: [Offer?], pontoon: Pontoon)
 }
 
 // Moving the berth to that socket would serve as many, with fewer steps down their lists.
-proof fn best_passes_over_nothing(index: Size, at: Size, choices: [Offer?], pontoon: Pontoon) {
+proof fn best_leaves_none_idle(index: Size, at: Size, choices: [Offer?], pontoon: Pontoon) {
   require is_possible(choices, pontoon), keeps_sole_sockets(choices, pontoon)
   require cannot_be_bettered(choices, pontoon)
 
-  claim not is_passed_over(index, at, choices, pontoon)
+  claim not is_left_idle(index, at, choices, pontoon)
 
-  if is_passed_over(index, at, choices, pontoon) and choices[at] is some(offer) {
+  if is_left_idle(index, at, choices, pontoon) and choices[at] is some(offer) {
     (berth, idle) = (pontoon.berths[at], pontoon.sockets[index])
     given = pontoon.sockets[offer.socket]
     (earlier, later) = (first_listed(idle.amperage, berth), first_listed(given.amperage, berth))

@@ -56,8 +56,8 @@ pub fn best(offers: [List<Offer>], socket_count: Size) -> List<Offer?> {
   }
 
   var slots = List.filled(socket_count, Slot {})
-  for berth, own in offers {
-    if not own.is_empty() { admit(berth, offers, edit slots) }
+  for berth, berth_offers in offers {
+    if not berth_offers.is_empty() { admit(berth, offers, edit slots) }
   }
 
   var choices = List<Offer?>.filled(offers.size, none)
@@ -76,7 +76,7 @@ pub fn best(offers: [List<Offer>], socket_count: Size) -> List<Offer?> {
 }
 
 pub spec fn offer_only(offers: [List<Offer>], socket_count: Int) -> Bool {
-  every own in offers { own.all(offer => offer.socket < socket_count) }
+  every berth_offers in offers { berth_offers.all(offer => offer.socket < socket_count) }
 }
 
 // Each berth gets one of its own offers or nothing, and no socket is given out twice.
@@ -158,12 +158,12 @@ fn cheapest_chain(newcomer: Size, offers: [List<Offer>], slots: [Slot]) -> (Chai
 
   var chain = Chain { last_socket: none, cost: unserved_cost }
   var moves = List<Move?>.filled(slots.size, none), frontier = List<Size>()
-  var is_passed = List.filled(slots.size, false)  // No cheaper move to these can turn up.
+  var is_final = List.filled(slots.size, false)  // No cheaper move to these can turn up.
   var mover = newcomer, leaves: Size? = none
   var so_far = nothing  // What the chain costs, once the mover has given up its socket.
   loop {
     for offer in offers[mover] {
-      if is_passed[offer.socket] { continue }
+      if is_final[offer.socket] { continue }
       cost = so_far.plus(offer.cost()).plus(slots[offer.socket].price)
       if moves[offer.socket] is some(known) and cost >= known.cost { continue }
       if cost > chain.cost { continue }
@@ -186,7 +186,7 @@ fn cheapest_chain(newcomer: Size, offers: [List<Offer>], slots: [Slot]) -> (Chai
     spent = cost_of(moves[socket])
     if spent >= chain.cost { break }
 
-    is_passed[socket] = true
+    is_final[socket] = true
     holder = slots[socket].holder else panic("the frontier's sockets are held")
     mover = holder.berth
     leaves = socket
@@ -242,16 +242,17 @@ fn is_settled(choices: [Offer?], offers: [List<Offer>], slots: [Slot]) -> Bool {
 }
 
 // The berth holds what it chose, and nothing is cheaper for it, not even going without.
-fn is_content(berth: Size, choice: Offer?, own: [Offer], slots: [Slot]) -> Bool {
-  if own.any(offer => offer.socket >= slots.size) { return false }
+fn is_content(berth: Size, choice: Offer?, berth_offers: [Offer], slots: [Slot]) -> Bool {
+  if berth_offers.any(offer => offer.socket >= slots.size) { return false }
 
   var paid = unserved_cost
   if choice is some(offer) {
-    if not own.has(offer) or slots[offer.socket].holder?.berth != berth { return false }
+    if not berth_offers.has(offer) or slots[offer.socket].holder?.berth != berth { return false }
     paid = offer.cost().plus(slots[offer.socket].price)
   }
 
-  paid <= unserved_cost and own.all(offer => paid <= offer.cost().plus(slots[offer.socket].price))
+  paid <= unserved_cost
+    and berth_offers.all(offer => paid <= offer.cost().plus(slots[offer.socket].price))
 }
 
 // ## Why the check is enough

@@ -5,13 +5,13 @@ import ./marina { Metres }
 // * after a run is one step down its list.
 fn sockets_for(rows: [Str]) -> List<Size?> {
   offers = rows.map(row => {
-    var own = List<Offer>()
+    var berth_offers = List<Offer>()
     for socket, word in row.words().list() {
       run = Metres.read(word.trim_chars("*")) else continue
-      own.push(Offer { socket, steps_down: word.count("*"), run })
+      berth_offers.push(Offer { socket, steps_down: word.count("*"), run })
     }
 
-    own
+    berth_offers
   })
 
   best(offers, rows[0].words().count()).map(choice => choice?.socket)
@@ -47,8 +47,11 @@ test "one step down is worth more cable than 64 bits can count" {
   count = 20
   offers = List.filled_by(count, berth => {
     near = Offer { socket: (berth + 1) % count, steps_down: if berth == 0 { 1 } else { 0 }, run: 0 }
-    own: List<Offer> = [near, Offer { socket: berth, steps_down: 0, run: marina.max_length }]
-    own
+    berth_offers: List<Offer> = [
+      near,
+      Offer { socket: berth, steps_down: 0, run: marina.max_length },
+    ]
+    berth_offers
   })
 
   expect best(offers, count).all(choice => choice?.run == marina.max_length)
@@ -57,9 +60,12 @@ test "one step down is worth more cable than 64 bits can count" {
 test "one more berth is worth more cable than 64 bits can count" {
   count = 20
   offers = List.filled_by(count, berth => {
-    var own: List<Offer> = [Offer { socket: berth, steps_down: 0, run: marina.max_length }]
-    if berth + 1 < count { own.push(Offer { socket: berth + 1, steps_down: 0, run: 0 }) }
-    own
+    var berth_offers: List<Offer> = [Offer { socket: berth, steps_down: 0, run: marina.max_length }]
+    if berth + 1 < count {
+      berth_offers.push(Offer { socket: berth + 1, steps_down: 0, run: 0 })
+    }
+
+    berth_offers
   })
 
   expect best(offers, count).all(choice => choice?.run == marina.max_length)
@@ -71,10 +77,10 @@ expect best([], 3) == [] and best([[]], 0) == [none]
 type Score = (Int, Int, i128)
 
 fn best_of_all(offers: [List<Offer>], taken: [Size]) -> Score {
-  own = offers.first() else return (0, 0, 0)
+  berth_offers = offers.first() else return (0, 0, 0)
   (unserved, steps_down, cable) = best_of_all(offers[1..], taken)
   var least: Score = (unserved + 1, steps_down, cable)
-  for offer in own {
+  for offer in berth_offers {
     if taken.has(offer.socket) { continue }
     rest = best_of_all(offers[1..], taken + [offer.socket])
     score = (rest.0, rest.1 + offer.steps_down, rest.2 + offer.run.units)

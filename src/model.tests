@@ -103,8 +103,8 @@ fn reaches_of(berth: Berth, pontoon: Pontoon, step: Length) -> List<Reach> {
       legs.add("    {metres(length)} along {walkway}, {ends}\n")
     }
 
-    is_open = socket.reserved_for is none or is_for(berth, socket)
-    Reach { socket, is_suitable: is_open and berth.accepts.has(socket.amperage), needed, legs }
+    may_use = socket.reserved_for is none or is_for(berth, socket)
+    Reach { socket, is_suitable: may_use and berth.accepts.has(socket.amperage), needed, legs }
   })
 }
 
@@ -235,12 +235,13 @@ fn search(pontoon: Pontoon, step: Length, keeps_sole_sockets: Bool) -> Score {
   least[List.filled(choices.size, false)] = (0, 0)
   for socket in pontoon.sockets {
     before = copy least
-    is_sole = keeps_sole_sockets and choices.any(own => own is [only] and only.socket == socket)
+    is_sole = keeps_sole_sockets
+      and choices.any(berth_choices => berth_choices is [only] and only.socket == socket)
     if is_sole { least.clear() }  // Leaving it unreserved isn't a way.
-    for berth, own in choices {
-      if is_sole and own.size != 1 { continue }
-      reach = own.first_where(choice => choice.socket == socket) else continue
-      steps_down = better_than(reach, pontoon.berths[berth], own).size
+    for berth, berth_choices in choices {
+      if is_sole and berth_choices.size != 1 { continue }
+      reach = berth_choices.first_where(choice => choice.socket == socket) else continue
+      steps_down = better_than(reach, pontoon.berths[berth], berth_choices).size
       for is_served, so_far in before {
         if is_served[berth] { continue }
         var with_berth = copy is_served

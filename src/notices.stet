@@ -28,7 +28,7 @@ fn on_pontoon(input: Pontoon, output: Pontoon) -> List<Notice> {
   claim result == range_list(0, output.berths.size)
     .filter_map(at => on_berth(mooring(input, at), mooring(output, at)))
 
-  claim result.any(notice => notice.is_failure()) != survey.has_one_socket_per_berth(output)
+  claim result.any(notice => notice.is_failure()) != survey.pontoon_passes(output)
 
   if input.berths.size != output.berths.size { panic("only reservations were added") }
   var found = List<Notice>()

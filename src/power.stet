@@ -43,7 +43,7 @@ inline fn can_plug_in(berth: Berth, socket: Socket) -> Bool {
 }
 
 // The socket would power this berth, if the berth had no reservation.
-pub inline fn is_available(berth: Berth, socket: Socket) -> Bool {
+pub inline fn is_open_to(berth: Berth, socket: Socket) -> Bool {
   socket.reserved_for is none and can_plug_in(berth, socket)
 }
 
@@ -76,7 +76,7 @@ pub fn judge(berth: Berth, sockets: [Socket]) -> Verdict {
   }
 
   // One pass finds both kinds, since a second would take half as long again on a large pontoon.
-  candidates = sockets.filter(socket => is_own(berth, socket) or is_available(berth, socket))
+  candidates = sockets.filter(socket => is_own(berth, socket) or is_open_to(berth, socket))
   if own_socket(berth, candidates) is some(own) {
     if can_plug_in(berth, own) { return :powered(own) }
     prove candidates.filter(socket => socket.reserved_for is none)

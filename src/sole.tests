@@ -38,7 +38,7 @@ test "a socket that's kept for a berth that passes is still a step down another'
 fn users_of(socket: Socket, pontoon: Pontoon) -> List<Text> {
   pontoon.berths
     .filter(berth => {
-      power.judge(berth, pontoon.sockets) is :powered(own) and own.name.text == socket.name.text
+      power.judge(berth, pontoon.sockets) is :powered(used) and used.name.text == socket.name.text
     })
     .map(berth => berth.name.text.value)
 }

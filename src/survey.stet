@@ -75,7 +75,7 @@ pub fn run(marina_layout: Layout, write: fn([u8]) fails io.Error) -> Bool {
 
 // Returns how many of its berths fail.
 fn survey_pontoon(pontoon: Pontoon, edit users: Users, write: fn([u8]) fails io.Error) -> Size {
-  claim if succeeds { (result == 0) == has_one_socket_per_berth(pontoon) }
+  claim if succeeds { (result == 0) == pontoon_passes(pontoon) }
   claim if succeeds { result == failing_count(pontoon) }
   claim if succeeds { has_entries(pontoon) }
   claim if succeeds {
@@ -105,10 +105,10 @@ fn survey_pontoon(pontoon: Pontoon, edit users: Users, write: fn([u8]) fails io.
 }
 
 pub spec fn every_berth_passes(marina_layout: Layout) -> Bool {
-  every pontoon in marina_layout.pontoons { has_one_socket_per_berth(pontoon) }
+  every pontoon in marina_layout.pontoons { pontoon_passes(pontoon) }
 }
 
-pub spec fn has_one_socket_per_berth(pontoon: Pontoon) -> Bool {
+pub spec fn pontoon_passes(pontoon: Pontoon) -> Bool {
   every berth in pontoon.berths { power.usable(berth, pontoon.sockets).size == 1 }
 }
 
