@@ -120,103 +120,7 @@ fn preferences(berth: Berth, open: [Size], pontoon: Pontoon) -> List<Amperage> {
   preferred
 }
 
-// Each berth gains nothing or a socket that it may, and no two gain the same one.
-spec fn is_possible(choices: [Offer?], pontoon: Pontoon) -> Bool {
-  choices.size == pontoon.berths.size
-    and matching.shares_no_socket(choices)
-    and every at, choice in choices {
-      if choice is some(offer) { may_gain(pontoon.berths[at], offer, pontoon) }
-    }
-}
-
-spec fn cannot_be_bettered(choices: [Offer?], pontoon: Pontoon) -> Bool {
-  every other: List<Offer?> {
-    if is_possible(other, pontoon) and keeps_sole_sockets(other, pontoon) {
-      matching.is_no_worse(choices, other)
-    }
-  }
-}
-
-// A socket that's the sole socket of some berths goes to one of them.
-spec fn keeps_sole_sockets(choices: [Offer?], pontoon: Pontoon) -> Bool {
-  every index in 0..pontoon.sockets.size {
-    if pontoon.berths.any(berth => is_sole_socket(index, berth, pontoon)) {
-      any at, berth in pontoon.berths {
-        choices.get(at) is some(some(offer))
-          and offer.socket == index
-          and is_sole_socket(index, berth, pontoon)
-      }
-    }
-  }
-}
-
-// The socket at `index` is unreserved, and a check finds that it's this berth's one socket.
-spec fn is_sole_socket(index: Int, berth: Berth, pontoon: Pontoon) -> Bool {
-  socket = pontoon.sockets.get(index) else return false
-  socket.reserved_for is none and power.usable(berth, pontoon.sockets) == [socket]
-}
-
-spec fn are_offers(offers: [List<Offer>], pontoon: Pontoon) -> Bool {
-  offers.size == pontoon.berths.size and every at, berth in pontoon.berths {
-    (every offer: Offer { offers[at].has(offer) == may_gain(berth, offer, pontoon) })
-      and every index: Size {
-        sole.is_sole_offer(index, offers[at]) == is_sole_socket(index, berth, pontoon)
-      }
-  }
-}
-
-// A berth's sole socket is its sole offer, so choices that keep them use no withdrawn offer.
-proof fn keeping_is_still_allowed(offers: [List<Offer>], pontoon: Pontoon) {
-  require are_offers(offers, pontoon)
-
-  claim every choices: List<Offer?> {
-    if is_possible(choices, pontoon) and keeps_sole_sockets(choices, pontoon) {
-      sole.is_still_allowed(choices, offers)
-    }
-  }
-}
-
-// The socket at `index` stays unreserved, though the berth at `at` reaches it, and gains one whose
-// amperage it lists later.
-spec fn is_left_idle(index: Int, at: Int, choices: [Offer?], pontoon: Pontoon) -> Bool {
-  some(some(offer)) = choices.get(at) else return false
-  berth = pontoon.berths.get(at) else return false
-  given = pontoon.sockets.get(offer.socket) else return false
-  idle = pontoon.sockets.get(index) else return false
-  idle.reserved_for is none
-    and choices.all(choice => choice?.socket != index)
-    and route.distance(berth.place, idle.pedestal.place) <= berth.cable
-    and first_listed(idle.amperage, berth) < first_listed(given.amperage, berth)
-}
-
-// Moving the berth to that socket would serve as many, with fewer steps down their lists.
-proof fn best_leaves_none_idle(index: Size, at: Size, choices: [Offer?], pontoon: Pontoon) {
-  require is_possible(choices, pontoon), keeps_sole_sockets(choices, pontoon)
-  require cannot_be_bettered(choices, pontoon)
-
-  claim not is_left_idle(index, at, choices, pontoon)
-
-  if is_left_idle(index, at, choices, pontoon) and choices[at] is some(offer) {
-    (berth, idle) = (pontoon.berths[at], pontoon.sockets[index])
-    given = pontoon.sockets[offer.socket]
-    (earlier, later) = (first_listed(idle.amperage, berth), first_listed(given.amperage, berth))
-    steps_grow(earlier + 1, later, berth, pontoon)
-    steps_down = steps_down_to(idle.amperage, berth, pontoon)
-    run = route.distance(berth.place, idle.pedestal.place)
-    moved = choices.with_item_at(at, Offer { socket: index, steps_down, run })
-    prove is_possible(moved, pontoon)
-    prove not is_sole_socket(offer.socket, berth, pontoon)
-    prove not matching.is_no_worse(choices, moved)  // So they could be bettered after all.
-  }
-}
-
-proof fn steps_grow(from: Int, to: Int, berth: Berth, pontoon: Pontoon) {
-  require 0 <= from <= to <= berth.accepts.size
-
-  claim steps_before(from, berth, pontoon) <= steps_before(to, berth, pontoon)
-
-  if from < to { steps_grow(from, to - 1, berth, pontoon) }
-}
+// ## What a berth may be offered
 
 spec fn may_gain(berth: Berth, offer: Offer, pontoon: Pontoon) -> Bool {
   power.reservation(berth, pontoon.sockets) is none and would_power(berth, offer, pontoon)
@@ -258,4 +162,106 @@ spec fn steps_before(end: Int, berth: Berth, pontoon: Pontoon) -> Int {
 
 spec fn first_listed(amperage: Amperage, berth: Berth) -> Int {
   berth.accepts.find(amperage) else berth.accepts.size
+}
+
+// ## The rules of a plan
+
+// Each berth gains nothing or a socket that it may, and no two gain the same one.
+spec fn is_possible(choices: [Offer?], pontoon: Pontoon) -> Bool {
+  choices.size == pontoon.berths.size
+    and matching.shares_no_socket(choices)
+    and every at, choice in choices {
+      if choice is some(offer) { may_gain(pontoon.berths[at], offer, pontoon) }
+    }
+}
+
+// A socket that's the sole socket of some berths goes to one of them.
+spec fn keeps_sole_sockets(choices: [Offer?], pontoon: Pontoon) -> Bool {
+  every index in 0..pontoon.sockets.size {
+    if pontoon.berths.any(berth => is_sole_socket(index, berth, pontoon)) {
+      any at, berth in pontoon.berths {
+        choices.get(at) is some(some(offer))
+          and offer.socket == index
+          and is_sole_socket(index, berth, pontoon)
+      }
+    }
+  }
+}
+
+// The socket at `index` is unreserved, and a check finds that it's this berth's one socket.
+spec fn is_sole_socket(index: Int, berth: Berth, pontoon: Pontoon) -> Bool {
+  socket = pontoon.sockets.get(index) else return false
+  socket.reserved_for is none and power.usable(berth, pontoon.sockets) == [socket]
+}
+
+spec fn cannot_be_bettered(choices: [Offer?], pontoon: Pontoon) -> Bool {
+  every other: List<Offer?> {
+    if is_possible(other, pontoon) and keeps_sole_sockets(other, pontoon) {
+      matching.is_no_worse(choices, other)
+    }
+  }
+}
+
+// The socket at `index` stays unreserved, though the berth at `at` reaches it, and gains one whose
+// amperage it lists later.
+spec fn is_left_idle(index: Int, at: Int, choices: [Offer?], pontoon: Pontoon) -> Bool {
+  some(some(offer)) = choices.get(at) else return false
+  berth = pontoon.berths.get(at) else return false
+  given = pontoon.sockets.get(offer.socket) else return false
+  idle = pontoon.sockets.get(index) else return false
+  idle.reserved_for is none
+    and choices.all(choice => choice?.socket != index)
+    and route.distance(berth.place, idle.pedestal.place) <= berth.cable
+    and first_listed(idle.amperage, berth) < first_listed(given.amperage, berth)
+}
+
+// ## Why the plan keeps them
+
+spec fn are_offers(offers: [List<Offer>], pontoon: Pontoon) -> Bool {
+  offers.size == pontoon.berths.size and every at, berth in pontoon.berths {
+    (every offer: Offer { offers[at].has(offer) == may_gain(berth, offer, pontoon) })
+      and every index: Size {
+        sole.is_sole_offer(index, offers[at]) == is_sole_socket(index, berth, pontoon)
+      }
+  }
+}
+
+// A berth's sole socket is its sole offer, so choices that keep them use no withdrawn offer.
+proof fn keeping_is_still_allowed(offers: [List<Offer>], pontoon: Pontoon) {
+  require are_offers(offers, pontoon)
+
+  claim every choices: List<Offer?> {
+    if is_possible(choices, pontoon) and keeps_sole_sockets(choices, pontoon) {
+      sole.is_still_allowed(choices, offers)
+    }
+  }
+}
+
+// Moving the berth to that socket would serve as many, with fewer steps down their lists.
+proof fn best_leaves_none_idle(index: Size, at: Size, choices: [Offer?], pontoon: Pontoon) {
+  require is_possible(choices, pontoon), keeps_sole_sockets(choices, pontoon)
+  require cannot_be_bettered(choices, pontoon)
+
+  claim not is_left_idle(index, at, choices, pontoon)
+
+  if is_left_idle(index, at, choices, pontoon) and choices[at] is some(offer) {
+    (berth, idle) = (pontoon.berths[at], pontoon.sockets[index])
+    given = pontoon.sockets[offer.socket]
+    (earlier, later) = (first_listed(idle.amperage, berth), first_listed(given.amperage, berth))
+    steps_grow(earlier + 1, later, berth, pontoon)
+    steps_down = steps_down_to(idle.amperage, berth, pontoon)
+    run = route.distance(berth.place, idle.pedestal.place)
+    moved = choices.with_item_at(at, Offer { socket: index, steps_down, run })
+    prove is_possible(moved, pontoon)
+    prove not is_sole_socket(offer.socket, berth, pontoon)
+    prove not matching.is_no_worse(choices, moved)  // So they could be bettered after all.
+  }
+}
+
+proof fn steps_grow(from: Int, to: Int, berth: Berth, pontoon: Pontoon) {
+  require 0 <= from <= to <= berth.accepts.size
+
+  claim steps_before(from, berth, pontoon) <= steps_before(to, berth, pontoon)
+
+  if from < to { steps_grow(from, to - 1, berth, pontoon) }
 }
