@@ -2,6 +2,7 @@
 // reservation is a berth's only one, and is spelled as that berth's name is.
 import unicode
 import ./marina { Berth, Location, Name, Place, Pontoon, Problem, Socket, in_metres }
+import ./names { Directory }
 import ./parser
 import ./power
 import ./reservations
@@ -37,46 +38,25 @@ fn Layout.new(take pontoons: List<Pontoon>) -> Layout {
   claim succeeds == is_sound(old pontoons)
   claim if succeeds { result.pontoons == old pontoons }
 
-  problems = repeated_names(all_names(pontoons))
-    + pontoons.flat_map(pontoon => overruns(pontoon))
-    + reservations.problems(pontoons)
+  directory = directory_of(pontoons)
+  bad_reservations = reservations.problems(pontoons, directory)
+  problems = directory.repeats + pontoons.flat_map(pontoon => overruns(pontoon)) + bad_reservations
   if problems.is_empty() { return Layout { pontoons } }
   fail Malformed { problems: problems.sorted_by(problem => problem.location) }
 }
 
-fn all_names(pontoons: [Pontoon]) -> List<Name> {
-  pontoons.flat_map(pontoon => {
-    [pontoon.name]
-      + pontoon.fingers.map(finger => finger.name)
-      + pontoon.pedestals.map(pedestal => pedestal.name)
-      + pontoon.sockets.map(socket => socket.name)
-      + pontoon.berths.map(berth => berth.name)
-  })
-}
+fn directory_of(pontoons: [Pontoon]) -> Directory {
+  claim result.repeats.is_empty() == are_unique(pontoons.flat_map(pontoon => names_on(pontoon)))
 
-// Blames every use of a name but its first in the file.
-fn repeated_names(names: [Name]) -> List<Problem> {
-  claim result.is_empty() == are_unique(names)
+  declarations = names.declarations(pontoons)
 
-  var first_uses = Map<Text, Location>(), problems = List<Problem>()
-  in_file_order = names.sorted_by(name => name.location)
-  proof permutation_distinct(in_file_order, names, name => unicode.name_key(name.text))
-  for at, name in in_file_order {
-    invariant problems.is_empty() == are_unique(in_file_order[..at])
-    invariant every key: Text {
-      first_uses.has(key) == in_file_order[..at].any(seen => unicode.name_key(seen.text) == key)
-    }
+  // The code finds just the names that the claim is about.
+  spec all_names = pontoons.flat_map(pontoon => names_on(pontoon))
+  prove declarations.map(declaration => copy declaration.name) == all_names
+  prove every at, declaration in declarations { declaration.name == all_names[at] }
+  prove are_unique(all_names) == declarations.all_distinct(declaration => declaration.key())
 
-    key = unicode.name_key(name.text)
-    if first_uses.get(key) is some(first) {
-      message = "the name {name.text} is already used at line {first.line}, column {first.column}"
-      problems.push(Problem { location: name.location, message })
-    } else {
-      first_uses[key] = name.location
-    }
-  }
-
-  problems
+  Directory(declarations)
 }
 
 fn overruns(pontoon: Pontoon) -> List<Problem> {
@@ -123,8 +103,8 @@ spec fn names_on(pontoon: Pontoon) -> [Name] {
     + pontoon.berths.map(berth => berth.name)
 }
 
-spec fn are_unique(names: [Name]) -> Bool {
-  names.all_distinct(name => unicode.name_key(name.text))
+spec fn are_unique(declared: [Name]) -> Bool {
+  declared.all_distinct(name => unicode.name_key(name.text))
 }
 
 spec fn holds_everything(pontoon: Pontoon) -> Bool {

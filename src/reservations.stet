@@ -1,6 +1,7 @@
 // Matches the name after each `for` with its berth.
 import unicode
-import ./marina { Berth, Kind, Name, Pontoon, Problem, Socket }
+import ./marina { Berth, Name, Pontoon, Problem, Socket }
+import ./names { Directory }
 
 // Spells each reservation as its berth's declaration does, so that later steps can compare names
 // as they are. One that names no berth of this pontoon stays as it was written.
@@ -10,7 +11,8 @@ pub fn respelled(pontoon: Pontoon) -> Pontoon {
     is_respelling(result.sockets[at], socket, pontoon.berths)
   }
 
-  if pontoon.sockets.all(socket => socket.reserved_for is none) { return pontoon }
+  // This only saves time, as `spellings_of` works out a key for every berth's name.
+  if not has_reservations(pontoon) { return pontoon }
 
   spellings = spellings_of(pontoon.berths)
   sockets = pontoon.sockets.map(socket => {
@@ -20,6 +22,10 @@ pub fn respelled(pontoon: Pontoon) -> Pontoon {
   })
 
   Pontoon { ..pontoon, sockets }
+}
+
+fn has_reservations(pontoon: Pontoon) -> Bool {
+  pontoon.sockets.any(socket => socket.reserved_for is not none)
 }
 
 // The berths' names, by their keys.
@@ -36,19 +42,17 @@ fn spellings_of(berths: [Berth]) -> Map<Text, Frozen<Text>> {
 }
 
 // The pontoons have been respelled.
-pub fn problems(pontoons: [Pontoon]) -> List<Problem> {
+pub fn problems(pontoons: [Pontoon], directory: Directory) -> List<Problem> {
   claim result.is_empty() == every pontoon in pontoons { are_sound(pontoon) }
 
-  if pontoons.all(pontoon => pontoon.sockets.all(socket => socket.reserved_for is none)) {
-    return []
-  }
-
-  things = things_by_key(pontoons)
-  pontoons.flat_map(pontoon => problems_on(pontoon, things))
+  pontoons.flat_map(pontoon => problems_on(pontoon, directory))
 }
 
-fn problems_on(pontoon: Pontoon, things: Map<Text, Thing>) -> List<Problem> {
+fn problems_on(pontoon: Pontoon, directory: Directory) -> List<Problem> {
   claim result.is_empty() == are_sound(pontoon)
+
+  // This only saves time, as the set has a copy of every berth's name.
+  if not has_reservations(pontoon) { return [] }
 
   berths = Set.of(pontoon.berths.map(berth => berth.name.text.value))
   var first_sockets = Map<Text, Name>(), found = List<Problem>()
@@ -63,7 +67,7 @@ fn problems_on(pontoon: Pontoon, things: Map<Text, Thing>) -> List<Problem> {
 
     berth = socket.reserved_for else continue
     if not berths.has(berth.text) {
-      found.push(Problem { location: berth.location, message: no_berth(berth, pontoon, things) })
+      found.push(Problem { location: berth.location, message: no_berth(berth, pontoon, directory) })
     } else if first_sockets.get(berth.text) is some(first) {
       message = "socket {first.text} is already reserved for berth {berth.text}"
       found.push(Problem { location: berth.location, message })
@@ -76,41 +80,13 @@ fn problems_on(pontoon: Pontoon, things: Map<Text, Thing>) -> List<Problem> {
 }
 
 // Says what a name is, given that it isn't a berth of this pontoon.
-fn no_berth(name: Name, pontoon: Pontoon, things: Map<Text, Thing>) -> Text {
+fn no_berth(name: Name, pontoon: Pontoon, directory: Directory) -> Text {
   here = "pontoon {pontoon.name.text}"
-  match things.get(unicode.name_key(name.text)) {
+  match directory.first_use(name.text) {
     none => "there is no berth {name.text} on {here} or its fingers"
-    some(thing) if thing.kind is :berth =>
-      "berth {thing.name.text} is on pontoon {thing.pontoon.text}, but this socket is on {here}"
-    some(thing) => "{thing.name.text} is a {thing.kind.name}, not a berth"
-  }
-}
-
-data Thing { kind: Kind, name: Name, pontoon: Name }
-
-// A name that's repeated stands for its first use in the file.
-fn things_by_key(pontoons: [Pontoon]) -> Map<Text, Thing> {
-  var things = Map<Text, Thing>()
-  for pontoon in pontoons {
-    for kind in Kind.all {
-      for name in names_of(kind, pontoon) {
-        thing = Thing { kind, name, pontoon: pontoon.name }
-        edit first = things.get_or_insert(unicode.name_key(name.text), thing)
-        if name.location < first.name.location { first = thing }
-      }
-    }
-  }
-
-  things
-}
-
-fn names_of(kind: Kind, pontoon: Pontoon) -> List<Name> {
-  match kind {
-    :pontoon => [pontoon.name]
-    :finger => pontoon.fingers.map(finger => finger.name)
-    :pedestal => pontoon.pedestals.map(pedestal => pedestal.name)
-    :berth => pontoon.berths.map(berth => berth.name)
-    :socket => pontoon.sockets.map(socket => socket.name)
+    some(first) if first.kind is :berth =>
+      "berth {first.name.text} is on pontoon {first.pontoon.text}, but this socket is on {here}"
+    some(first) => "{first.name.text} is a {first.kind.name}, not a berth"
   }
 }
 
