@@ -18,18 +18,13 @@ pub type Malformed { pub readonly problems: List<Problem> }
 
 pub fn read(text: Str) -> Layout {
   claim terminates
-  claim succeeds == (parser.parse(text) returns parsed and is_sound(respelled(parsed)))
-  claim if succeeds { result.pontoons == respelled(parser.parse(text)) }
+  claim succeeds == (parser.parse(text) returns parsed and is_sound(reservations.respelled(parsed)))
+  claim if succeeds {
+    result.pontoons == reservations.respelled(parser.parse(text))
+  }
 
   pontoons = parser.parse(text) catch problem { fail Malformed { problems: [problem] } }
-  Layout.new(respelled(pontoons))
-}
-
-fn respelled(pontoons: [Pontoon]) -> List<Pontoon> {
-  claim result.size == pontoons.size
-    and every at, pontoon in pontoons { result[at] == reservations.respelled(pontoon) }
-
-  pontoons.map(pontoon => reservations.respelled(pontoon))
+  Layout.new(reservations.respelled(pontoons))
 }
 
 fn Layout.new(take pontoons: List<Pontoon>) -> Layout {

@@ -4,8 +4,15 @@ import ./marina { Berth, Name, Pontoon, Problem, Socket }
 import ./names { Directory }
 
 // Spells each reservation as its berth's declaration does, so that later steps can compare names
-// as they are. One that names no berth of this pontoon stays as it was written.
-pub fn respelled(pontoon: Pontoon) -> Pontoon {
+// as they are. One that names no berth of its pontoon stays as it was written.
+pub fn respelled(pontoons: [Pontoon]) -> List<Pontoon> {
+  claim result.size == pontoons.size
+    and every at, pontoon in pontoons { result[at] == respelled_pontoon(pontoon) }
+
+  pontoons.map(pontoon => respelled_pontoon(pontoon))
+}
+
+fn respelled_pontoon(pontoon: Pontoon) -> Pontoon {
   claim result == Pontoon { ..pontoon, sockets: result.sockets }
   claim result.sockets.size == pontoon.sockets.size and every at, socket in pontoon.sockets {
     is_respelling(result.sockets[at], socket, pontoon.berths)
