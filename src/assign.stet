@@ -1,6 +1,6 @@
 // Chooses the sockets that `--assign` reserves. src/splice.stet writes them into the file.
 import ./layout { Layout }
-import ./marina { Amperage, Berth, Length, Name, Pontoon, Socket }
+import ./marina { Amperage, Berth, Length, Pontoon, Socket }
 import ./matching { Offer }
 import ./power
 import ./route
@@ -44,7 +44,6 @@ fn plan(pontoon: Pontoon) -> List<Offer?> {
 
   offers = pontoon.berths.map(berth => offers_to(berth, pontoon))
   spec offered = offers
-  prove are_offers(offered, pontoon)
   choices = sole.best(offers, pontoon.sockets.size)
   prove cannot_be_bettered(choices, pontoon) by { keeping_is_still_allowed(offered, pontoon) }
   prove every at in 0..choices.size {
@@ -87,9 +86,6 @@ fn open_sockets(berth: Berth, pontoon: Pontoon) -> List<Size> {
   var open = List<Size>()
   for at, socket in pontoon.sockets {
     invariant open.size == pontoon.sockets[..at].count(seen => is_open(seen, berth))
-    invariant every index: Size {
-      open.has(index) == (index < at and is_open_at(index, berth, pontoon))
-    }
 
     if power.is_own(berth, socket) { return [] }
     if power.is_open_to(berth, socket) { open.push(at) }
@@ -253,8 +249,8 @@ proof fn best_leaves_none_idle(index: Size, at: Size, choices: [Offer?], pontoon
     run = route.distance(berth.place, idle.pedestal.place)
     moved = choices.with_item_at(at, Offer { socket: index, steps_down, run })
     prove is_possible(moved, pontoon)
-    prove not is_sole_socket(offer.socket, berth, pontoon)
-    prove not matching.is_no_worse(choices, moved)  // So they could be bettered after all.
+    prove not is_sole_socket(offer.socket, berth, pontoon)  // The idle one fits it too.
+    prove not matching.is_no_worse(choices, moved)          // So they could be bettered after all.
   }
 }
 

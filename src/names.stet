@@ -26,7 +26,6 @@ pub fn Directory.new(take all: List<Declaration>) -> Directory {
 
   var first_uses = Map<Text, Declaration>(), repeats = List<Problem>()
   all.sort_by(declaration => declaration.name.location)
-  proof permutation_distinct(all, old all, declaration => declaration.key())
   for at, declaration in all {
     invariant repeats.is_empty() == all[..at].all_distinct(seen => seen.key())
     invariant every key: Text {

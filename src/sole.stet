@@ -127,7 +127,7 @@ proof fn best_keeps_sole_offer(berth: Int, choices: [Offer?], offers: [List<Offe
 
   if offers.get(berth) is some([sole]) and choices.all(choice => choice?.socket != sole.socket) {
     more = choices.with_item_at(berth, sole)
-    prove is_still_allowed(more, offers)
+    prove is_still_allowed(more, offers)  // A sole offer is never withdrawn from its berth.
     prove not matching.is_no_worse(choices, more)  // So they weren't the best after all.
   }
 }
