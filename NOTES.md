@@ -45,8 +45,7 @@ list. The order of that list makes no difference to a check.
 - A length or a position above 10^15 metres is refused, as is an amperage that doesn't fit in 63
   bits, so that the arithmetic is always exact. There's no limit on how many things a pontoon holds,
   or on the length of a name.
-- A berth that `--assign` leaves out counts no steps, and one berth on its third amperage counts the
-  same as two on their second.
+- A berth that `--assign` leaves out takes no steps down its list.
 - A file may begin with a byte-order mark, and a comment may have bytes that aren't UTF-8.
 - If its reader goes away, `--assign` exits with 3, as for any output that it can't write. It then
   gives no lines about berths.
